@@ -1,0 +1,110 @@
+// Where tools may stand on their rails.
+//
+// A machine's tools are one list, rail by rail and from left to right. A list of positions has one
+// for each of them.
+import ./legacy { Step, max_step }
+
+pub table Kind | line: Str | plural: Str {
+  knife        | "cut"     | "knives"
+  wheel        | "crease"  | "creasing wheels"
+}
+
+pub type Spacing = Int where 1 <= it <= max_step
+
+pub data Tool {
+  name: Text,
+  kind: Kind,
+  rail: Size,
+  spacing: Spacing,  // This is the rail's minimum spacing.
+  low: Step,         // The tool can reach from low to high.
+  high: Step,
+}
+
+// The rule for positions: each tool is within its reach, and far enough to the right of the one
+// before it on its rail.
+pub spec fn is_safe(tools: [Tool], positions: [Step]) -> Bool {
+  positions.size == tools.size
+    and every i in 0..tools.size { tools[i].low <= positions[i] <= tools[i].high }
+    and every i in 1..tools.size {
+      if tools[i].rail == tools[i - 1].rail { positions[i] - positions[i - 1] >= tools[i].spacing }
+    }
+}
+
+pub spec fn obeys(positions: [Step], jobs: [Step?]) -> Bool {
+  positions.size == jobs.size and every i in 0..jobs.size {
+    if jobs[i] is some(step) { positions[i] == step }
+  }
+}
+
+fn has_left_neighbor(tools: [Tool], at: Size) -> Bool {
+  0 < at < tools.size and tools[at].rail == tools[at - 1].rail
+}
+
+// Returns the first tool that's out of its reach or too close to its left neighbor.
+pub fn find_misplaced(tools: [Tool], positions: [Step]) -> Size? {
+  require positions.size == tools.size
+  claim (result is none) == is_safe(tools, positions)
+
+  for at, tool in tools {
+    if positions[at] < tool.low or positions[at] > tool.high { return at }
+    if has_left_neighbor(tools, at) and positions[at] - positions[at - 1] < tool.spacing {
+      return at
+    }
+  }
+
+  none
+}
+
+// How far each tool can go each way, if it pushes its idle neighbors along.
+pub data Room { leftmost: List<Step>, rightmost: List<Step> }
+
+pub spec fn is_room_for(room: Room, tools: [Tool], jobs: [Step?]) -> Bool {
+  is_safe(tools, room.leftmost)
+    and obeys(room.leftmost, jobs)
+    and is_safe(tools, room.rightmost)
+    and obeys(room.rightmost, jobs)
+}
+
+// A tool's job is the step where it has to work, or none if it's idle. Returns none if the tools
+// can't all do their jobs at once.
+pub fn find_room(tools: [Tool], jobs: [Step?]) -> Room? {
+  require jobs.size == tools.size
+  claim if result is some(room) { is_room_for(room, tools, jobs) }
+
+  Room { leftmost: try pack_left(tools, jobs), rightmost: try pack_right(tools, jobs) }
+}
+
+fn pack_left(tools: [Tool], jobs: [Step?]) -> List<Step>? {
+  require jobs.size == tools.size
+  claim if result is some(positions) { is_safe(tools, positions) and obeys(positions, jobs) }
+
+  var positions = List<Step>()
+  for at, tool in tools {
+    var limit: Int = tool.low
+    if has_left_neighbor(tools, at) { limit = max(limit, positions[at - 1] + tool.spacing) }
+    position: Int = jobs[at] else limit
+    if position < limit or position > tool.high { return none }
+    positions.push(position)
+  }
+
+  positions
+}
+
+fn pack_right(tools: [Tool], jobs: [Step?]) -> List<Step>? {
+  require jobs.size == tools.size
+  claim if result is some(positions) { is_safe(tools, positions) and obeys(positions, jobs) }
+
+  var positions = tools.map(tool => tool.high)
+  for at, tool in reverse tools {
+    var limit: Int = tool.high
+    if has_left_neighbor(tools, at + 1) {
+      limit = min(limit, positions[at + 1] - tools[at + 1].spacing)
+    }
+
+    position: Int = jobs[at] else limit
+    if position > limit or position < tool.low { return none }
+    positions[at] = position
+  }
+
+  positions
+}

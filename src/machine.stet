@@ -1,0 +1,122 @@
+// Reads the description of a machine, and converts its millimeters to steps.
+import json { Json }
+import ./legacy { Step, max_step, max_tools }
+import ./rails { Kind, Spacing, Tool }
+
+// Six places hold an inch machine's step exactly, as 1/64 in is 0.396875 mm.
+pub type Millimeters = Decimal(6)
+
+// Nothing on a machine is a kilometer long, and the bound keeps the arithmetic from overflowing.
+pub type Position = Millimeters where 0 <= it <= 1_000_000
+pub type Length = Millimeters where 0 < it <= 1_000_000
+
+pub type Name = Text where not it.is_blank(), "can't be blank"
+
+pub data Ribbon { from_mm: Position, to_mm: Position }
+  where from_mm < to_mm, "from_mm must be less than to_mm"
+
+data ToolEntry { name: Name, kind: Kind, from_mm: Position?, to_mm: Position? }
+
+data RailEntry {
+  name: Name,
+  from_mm: Position,
+  to_mm: Position,
+  spacing_mm: Length,
+  tools: List<ToolEntry>,
+}
+
+data MachineFile { step_mm: Length, ribbon: Ribbon, rails: List<RailEntry> }
+
+MachineFile is Json
+
+pub type Machine {
+  pub readonly step_mm: Length,
+  pub readonly ribbon: Ribbon,
+  pub readonly rail_names: List<Text>,
+  pub readonly tools: List<Tool>,
+
+  // Homing leaves each tool as far to the left as it can go.
+  pub readonly home: List<Step>,
+}
+  claim rails.is_safe(@tools, @home)
+
+pub type Problem = too_many_steps | too_many_tools | repeated_name(Text) | no_room(rail: Text)
+
+Problem is Shown {
+  fn text(self) -> LogLine {
+    match self {
+      :too_many_steps => "a setup file can't count more than {max_step} steps"
+      :too_many_tools => "a setup file can't hold more than {max_tools} tools"
+      :repeated_name(name) => "the name {name} is used twice"
+      :no_room(rail) => "the tools of rail {rail} don't fit within their reach at its spacing"
+    }
+  }
+}
+
+fn steps_rounded_down(position: Position, step_mm: Length) -> Step {
+  claim if succeeds {
+    result * step_mm.units <= position.units < (result + 1) * step_mm.units
+  }
+
+  Step.of(position.units / step_mm.units) else fail Problem.too_many_steps
+}
+
+fn steps_rounded_up(position: Position, step_mm: Length) -> Step {
+  claim if succeeds {
+    (result - 1) * step_mm.units < position.units <= result * step_mm.units
+  }
+
+  Step.of(position.units.ceil_div(step_mm.units)) else fail Problem.too_many_steps
+}
+
+// Each limit is rounded to its safe side.
+fn RailEntry.tool(self, number: Size, entry: ToolEntry, step_mm: Length) -> Tool {
+  claim if succeeds {
+    result.spacing * step_mm.units >= @spacing_mm.units
+      and result.low * step_mm.units >= max(@from_mm.units, entry.from_mm?.units else 0)
+      and result.high * step_mm.units <= min(@to_mm.units, entry.to_mm?.units else @to_mm.units)
+  }
+
+  Tool {
+    name: entry.name,
+    kind: entry.kind,
+    rail: number,
+    spacing: Spacing(steps_rounded_up(@spacing_mm, step_mm)),
+    low: steps_rounded_up(max(@from_mm, entry.from_mm else @from_mm), step_mm),
+    high: steps_rounded_down(min(@to_mm, entry.to_mm else @to_mm), step_mm),
+  }
+}
+
+fn check_unique(names: [Text]) {
+  var seen = Set<Text>()
+  for name in names {
+    if seen.has(name) { fail Problem.repeated_name(name) }
+    seen.add(name)
+  }
+}
+
+fn room_when_idle(tools: [Tool]) -> rails.Room? {
+  rails.find_room(tools, List.filled<Step?>(tools.size, none))
+}
+
+pub fn Machine.parse(source: [u8]) -> Machine {
+  file = json.decode_strict<MachineFile>(source)
+
+  // Any place on the ribbon may be asked for, so it has to have a step.
+  _ = steps_rounded_up(file.ribbon.to_mm, file.step_mm)
+
+  var tools = List<Tool>()
+  for number, rail in file.rails {
+    on_rail = rail.tools.map(entry => rail.tool(number, entry, file.step_mm))
+    if room_when_idle(on_rail) is none { fail Problem.no_room(rail.name) }
+    tools.append(on_rail)
+  }
+
+  if tools.size > max_tools { fail Problem.too_many_tools }
+  rail_names = file.rails.map(rail => Text(rail.name))
+  check_unique(rail_names)
+  check_unique(tools.map(tool => tool.name))
+
+  room = room_when_idle(tools) else panic("the tools of each rail fit")
+  Machine { step_mm: file.step_mm, ribbon: file.ribbon, rail_names, tools, home: room.leftmost }
+}

@@ -1,0 +1,50 @@
+import json
+
+const small = `
+  {"step_mm": 0.3, "ribbon": {"from_mm": 10, "to_mm": 90}, "rails": [
+    {"name": "top", "from_mm": 1, "to_mm": 100, "spacing_mm": 10, "tools": [
+      {"name": "K1", "kind": "knife", "to_mm": 50},
+      {"name": "W1", "kind": "wheel", "from_mm": 20, "to_mm": 500}]},
+    {"name": "low", "from_mm": 0, "to_mm": 90, "spacing_mm": 9, "tools": [
+      {"name": "K2", "kind": "knife"}]}]}
+  `
+
+test "spacing is rounded up, and reach inward" {
+  machine = Machine.parse(small)
+  expect machine.tools == [
+    Tool { name: "K1", kind: :knife, rail: 0, spacing: 34, low: 4, high: 166 },
+    Tool { name: "W1", kind: :wheel, rail: 0, spacing: 34, low: 67, high: 333 },
+    Tool { name: "K2", kind: :knife, rail: 1, spacing: 30, low: 0, high: 300 },
+  ]
+  expect machine.home == [4, 67, 0] and machine.rail_names == ["top", "low"]
+}
+
+test "a machine that can't exist is refused" {
+  expect Machine.parse(small.replace("K2", "K1")) fails Problem.repeated_name("K1")
+  expect Machine.parse(small.replace("low", "top")) fails Problem.repeated_name("top")
+  expect Machine.parse(small.replace("500", "19")) fails Problem.no_room("top")
+  expect Machine.parse(small.replace(`"spacing_mm": 10`, `"spacing_mm": 99`)) fails Problem.no_room(
+    "top"
+  )
+}
+
+test "a machine that the old format can't describe is refused" {
+  fine = small.replace("0.3", "0.000001")
+  expect Machine.parse(fine.replace(": 90}", ": 2147.483647}")).tools.size == 3
+  expect Machine.parse(fine.replace(": 90}", ": 2147.483648}")) fails Problem.too_many_steps
+}
+
+test "a wrong or misspelled setting is refused" {
+  (right, wrong) = each(
+    ("0.3", "0"),
+    ("0.3", "0.0000001"),
+    (`"spacing_mm": 10`, `"spacing_mm": 0`),
+    (`"from_mm": 10`, `"from_mm": 90`),
+    (`"from_mm": 20`, `"from_mm": -20`),
+    (`"to_mm": 50}`, `"to": 50}`),
+    ("wheel", "drill"),
+    ("K1", " "),
+  )
+
+  expect Machine.parse(small.replace(right, wrong)) fails json.Error { .. }
+}

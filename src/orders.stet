@@ -1,0 +1,54 @@
+// Reads the orders, in the sequence that they'll run.
+import csv
+import ./legacy { max_tools }
+import ./machine { Length, Name }
+
+// A regular slotted carton.
+pub data Carton { length: Length, width: Length, height: Length }
+
+// Each strip needs a knife, so no machine has room for more than this.
+pub type Across = Int where 1 <= it <= max_tools
+
+// The cartons are listed from left to right, each with its number of strips.
+pub data Order { name: Text, line: Size, cartons: List<(Carton, Across)> }
+
+data Row { order: Name, across: Across, length_mm: Length, width_mm: Length, height_mm: Length }
+
+Row is csv.Csv
+
+pub type Problem = no_orders | split_order(name: Text, line: Size)
+
+Problem is Shown {
+  fn text(self) -> LogLine {
+    match self {
+      :no_orders => "there are no orders"
+      :split_order(name, line) => "line {line}: the rows of order {name} aren't together"
+    }
+  }
+}
+
+pub fn parse(text: Str) -> List<Order> {
+  var reader = csv.named_reader(text, ','), orders = List<Order>(), names = Set<Text>()
+  while reader.next() {
+    row = reader.decode<Row>(csv.RecordOptions { trim_cells: true })
+    if orders.is_empty() or orders[orders.size - 1].name != row.order {
+      // A sheet that was sorted by another column would otherwise run as parts of orders.
+      if names.has(row.order) { fail Problem.split_order(row.order, reader.line) }
+      names.add(row.order)
+      orders.push(Order { name: row.order, line: reader.line, cartons: [] })
+    }
+
+    carton = Carton { length: row.length_mm, width: row.width_mm, height: row.height_mm }
+    orders[orders.size - 1].cartons.push((carton, row.across))
+  }
+
+  if orders.is_empty() { fail Problem.no_orders }
+  orders
+}
+
+pub fn Order.strip_count(self) -> Int { @cartons.sum(((_, across)) => across) }
+
+// Returns the carton that each strip becomes, from left to right.
+pub fn Order.strips(self) -> List<Carton> {
+  @cartons.flat_map(((carton, across)) => List.filled(across, carton))
+}

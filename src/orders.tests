@@ -1,0 +1,43 @@
+import csv
+
+const header = "order,across,length_mm,width_mm,height_mm\n"
+
+test "rows with one name run side by side" {
+  orders = parse("{header}A,2,400,300,250.5\nA, 1, 200, 100, 50\n\nB,1,200,100,50\n")
+  large = Carton { length: 400, width: 300, height: 250.5 }
+  small = Carton { length: 200, width: 100, height: 50 }
+  expect orders.map(order => (order.name, order.line, order.strip_count()))
+    == [("A", 2, 3), ("B", 5, 1)]
+  expect orders[0].strips() == [large, large, small]
+}
+
+test "columns may be in any order, and others are ignored" {
+  orders = parse("height_mm,customer,width_mm,length_mm,across,order\r\n1,Ann,2,3,1,A\r\n")
+  expect orders[0].strips() == [Carton { length: 3, width: 2, height: 1 }]
+}
+
+test "an order's rows have to be together" {
+  expect parse("{header}A,1,2,2,2\nB,1,2,2,2\nA,1,2,2,2\n") fails Problem.split_order("A", 4)
+}
+
+expect parse(header) fails Problem.no_orders
+expect parse("") fails Problem.no_orders
+
+test "a wrong cell is reported with its line and column" {
+  (row, wrong) = each(
+    ("A,0,2,2,2", "across"),
+    ("A,1.5,2,2,2", "across"),
+    ("A,1,0,2,2", "length_mm"),
+    ("A,1,2,-2,2", "width_mm"),
+    ("A,1,2,2,tall", "height_mm"),
+    ("A,1,2,2,1000001", "height_mm"),
+    (",1,2,2,2", "order"),
+  )
+
+  _ = parse("{header}{row}\n") catch csv.RecordError(e) {
+    expect e.column == wrong and e.line == 2
+    return
+  }
+
+  expect false
+}

@@ -1,0 +1,35 @@
+const ribbon = Ribbon { from_mm: 100, to_mm: 1100 }
+
+fn steps(step_mm: Length, strips: [Carton]) -> List<Step> {
+  marks(ribbon, step_mm, strips).map(mark => mark.step)
+}
+
+test "two strips are centered, and share a cut" {
+  strips = [
+    Carton { length: 400, width: 200, height: 150 },
+    Carton { length: 100, width: 300, height: 50 },  // Its flaps are half of its length.
+  ]
+
+  expect steps(1, strips) == [350, 450, 600, 700, 750, 800, 850]
+  expect marks(ribbon, 1, strips).map(mark => mark.kind)
+    == [:knife, :wheel, :wheel, :knife, :wheel, :wheel, :knife]
+}
+
+test "rounding doesn't add up across the ribbon" {
+  strips = List.filled(40, Carton { length: 10.2, width: 10.2, height: 10.2 })
+  found = steps(1, strips)
+  expect found[0] == 192 and found[120] == 1008
+}
+
+test "a place halfway between two steps goes to the right" {
+  expect steps(1, [Carton { length: 10, width: 10, height: 11 }]) == [590, 595, 606, 611]
+}
+
+test "an order may fill the ribbon, but no more" {
+  expect steps(1, [Carton { length: 500, width: 500, height: 500 }]) == [100, 350, 850, 1100]
+  expect steps(1, [Carton { length: 500, width: 500, height: 500.000001 }]) fails Problem.too_wide
+}
+
+test "a panel that rounds to nothing is refused" {
+  expect steps(1, [Carton { length: 100, width: 100, height: 0.4 }]) fails Problem.too_fine
+}

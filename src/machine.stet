@@ -95,10 +95,6 @@ fn check_unique(names: [Text]) {
   }
 }
 
-fn room_when_idle(tools: [Tool]) -> rails.Room? {
-  rails.find_room(tools, List.filled<Step?>(tools.size, none))
-}
-
 pub fn Machine.parse(source: [u8]) -> Machine {
   file = json.decode_strict<MachineFile>(source)
 
@@ -108,7 +104,7 @@ pub fn Machine.parse(source: [u8]) -> Machine {
   var tools = List<Tool>()
   for number, rail in file.rails {
     on_rail = rail.tools.map(entry => rail.tool(number, entry, file.step_mm))
-    if room_when_idle(on_rail) is none { fail Problem.no_room(rail.name) }
+    if rails.room_when_idle(on_rail) is none { fail Problem.no_room(rail.name) }
     tools.append(on_rail)
   }
 
@@ -117,6 +113,6 @@ pub fn Machine.parse(source: [u8]) -> Machine {
   check_unique(rail_names)
   check_unique(tools.map(tool => tool.name))
 
-  room = room_when_idle(tools) else panic("the tools of each rail fit")
+  room = rails.room_when_idle(tools) else panic("the tools of each rail fit")
   Machine { step_mm: file.step_mm, ribbon: file.ribbon, rail_names, tools, home: room.leftmost }
 }

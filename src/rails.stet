@@ -74,6 +74,10 @@ pub fn find_room(tools: [Tool], jobs: [Step?]) -> Room? {
   Room { leftmost: try pack_left(tools, jobs), rightmost: try pack_right(tools, jobs) }
 }
 
+pub fn room_when_idle(tools: [Tool]) -> Room? {
+  find_room(tools, List.filled<Step?>(tools.size, none))
+}
+
 fn pack_left(tools: [Tool], jobs: [Step?]) -> List<Step>? {
   require jobs.size == tools.size
   claim if result is some(positions) { is_safe(tools, positions) and obeys(positions, jobs) }

@@ -1,5 +1,5 @@
 import random
-import ./helpers { all_arrangements, covers, rail, small_machine, small_order }
+import ./helpers { all_arrangements, covers, crease, cut, rail, small_machine, small_order }
 
 fn first_impossible(tools: [Tool], marks: [Mark]) -> Mark? {
   for bank in split(tools) {
@@ -9,9 +9,6 @@ fn first_impossible(tools: [Tool], marks: [Mark]) -> Mark? {
 
   none
 }
-
-fn cut(step: Int) -> Mark { Mark { kind: :knife, step } }
-fn crease(step: Int) -> Mark { Mark { kind: :wheel, step } }
 
 test "knives and wheels are planned apart unless they share a rail" {
   apart = rail(0, "WW", 10, 100) + rail(1, "KK", 10, 100) + rail(2, "W", 10, 100)

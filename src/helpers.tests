@@ -84,3 +84,43 @@ pub fn small_order(edit rng: random.Rng) -> List<Mark> {
 pub fn covers(tools: [Tool], positions: [Step], marks: [Mark]) -> Bool {
   marks.all(mark => any at, tool in tools { tool.kind == mark.kind and positions[at] == mark.step })
 }
+
+pub fn cut(step: Step) -> Mark { Mark { kind: :knife, step } }
+pub fn crease(step: Step) -> Mark { Mark { kind: :wheel, step } }
+
+pub fn distances(before: [Step], after: [Step]) -> List<Int> {
+  List.filled_by(before.size, at => (after[at] - before[at]).abs())
+}
+
+pub data Run { tools: List<Tool>, start: List<Step>, orders: List<List<Mark>> }
+
+// Returns a small machine, with some orders that it can make.
+pub fn small_run(edit rng: random.Rng, order_count: Size) -> Run {
+  tools = small_machine(edit rng)
+  arrangements = all_arrangements(tools)
+  var orders = List<List<Mark>>()
+  while orders.size < order_count {
+    marks = small_order(edit rng)
+    if arrangements.any(positions => covers(tools, positions, marks)) { orders.push(marks) }
+  }
+
+  Run { tools, start: arrangements[rng.below(arrangements.size)], orders }
+}
+
+// Returns the least total travel of a run, by trying every arrangement for every order.
+pub fn least_travel(run: Run) -> Int {
+  arrangements = all_arrangements(run.tools)
+  var best: List<(List<Step>, Int)> = [(run.start, 0)]
+  for marks in run.orders {
+    var next = List<(List<Step>, Int)>()
+    for positions in arrangements {
+      if not covers(run.tools, positions, marks) { continue }
+      totals = best.map(((before, travel)) => travel + distances(before, positions).sum())
+      next.push((positions, totals.min() else panic("each order is possible")))
+    }
+
+    best = next
+  }
+
+  best.map(entry => entry.1).min() else panic("each order is possible")
+}

@@ -112,3 +112,8 @@ fn pack_right(tools: [Tool], jobs: [Step?]) -> List<Step>? {
 
   positions
 }
+
+// Returns the positions in this room that are nearest to the wanted ones.
+pub fn Room.nearest(self, wanted: [Step]) -> List<Step> {
+  List.filled_by(wanted.size, at => max(@leftmost[at], min(wanted[at], @rightmost[at])))
+}

@@ -1,0 +1,55 @@
+import random
+import ./helpers { Run, crease, cut, distances, least_travel, rail, small_run }
+
+// Also checks that the jobs are the orders' marks.
+fn travel_when_pushed(run: Run) -> Int {
+  var positions = copy run.start, travel = 0
+  for order, jobs in assign(run.tools, run.start, run.orders) {
+    var made = List<Mark>()
+    for at, job in jobs {
+      if job is some(step) { made.push(Mark { kind: run.tools[at].kind, step }) }
+    }
+
+    expect made.sorted_by(mark => mark.step) == run.orders[order]
+    next = (rails.find_room(run.tools, jobs) else panic("the jobs have room")).nearest(positions)
+    travel += distances(positions, next).sum()
+    positions = next
+  }
+
+  travel
+}
+
+test "the nearest tool takes a mark" {
+  expect assign(rail(0, "KK", 10, 100), [20, 80], [[cut(60)]]) == [[none, 60]]
+}
+
+test "a farther tool takes it if the nearer one will be needed where it is" {
+  orders: List<List<Mark>> = [[cut(60)], [cut(60)], [cut(60), cut(80)]]
+  expect assign(rail(0, "KK", 10, 100), [20, 80], orders) == [[60, none], [60, none], [60, 80]]
+}
+
+test "an impossible order is named" {
+  expect assign(
+    rail(0, "KW", 10, 100),
+    [0, 10],
+    [[cut(5)], [crease(30), cut(50)]],
+  ) fails Impossible { order: 1, mark: Mark { kind: :wheel, step: 30 } }
+}
+
+test "on small machines, no plan has less travel" {
+  var rng = random.new(2)
+  for _ in 0..150 {
+    run = small_run(edit rng, 4)
+    expect travel_when_pushed(run) == least_travel(run)
+  }
+}
+
+// The two lone wheels stand on the first marks, so the cheap drafts all use them there. But the
+// last three marks are so close that each needs a rail.
+test "an order is found even if every cheap start is a dead end" {
+  tools = rail(0, "W".repeat(24), 10, 1000) + rail(1, "W", 1, 1000) + rail(2, "W", 1, 1000)
+  marks = List.filled_by(10, at => crease(100 + 50 * at)) + [crease(700), crease(701), crease(702)]
+  start = List.filled_by<Step>(24, at => 770 + 10 * at) + [100, 150]
+  jobs = assign(tools, start, [marks])[0]
+  expect jobs.filter_map(job => job).sorted() == marks.map(mark => mark.step)
+}

@@ -115,5 +115,30 @@ fn pack_right(tools: [Tool], jobs: [Step?]) -> List<Step>? {
 
 // Returns the positions in this room that are nearest to the wanted ones.
 pub fn Room.nearest(self, wanted: [Step]) -> List<Step> {
+  claim result.size == wanted.size
+  claim every i in 0..wanted.size {
+    result[i] == max(@leftmost[i], min(wanted[i], @rightmost[i]))
+  }
+
   List.filled_by(wanted.size, at => max(@leftmost[at], min(wanted[at], @rightmost[at])))
+}
+
+// Returns where the tools are once each has gone up to this distance toward its goal.
+pub fn approach(positions: [Step], goals: [Step], distance: Step) -> List<Step> {
+  require goals.size == positions.size
+  claim result.size == positions.size
+  claim every i in 0..positions.size {
+    result[i] == max(positions[i] - distance, min(goals[i], positions[i] + distance))
+  }
+
+  List.filled_by(
+    goals.size,
+    at => goals[at].clamp(positions[at] - distance, positions[at] + distance),
+  )
+}
+
+// If the tools all set off together at one speed, they're safe at every moment on the way.
+pub proof fn moving_together_is_safe(tools: [Tool], before: [Step], after: [Step], gone: Step) {
+  require is_safe(tools, before), is_safe(tools, after)
+  claim is_safe(tools, approach(before, after, gone))
 }

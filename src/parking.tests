@@ -1,0 +1,52 @@
+import random
+import ./choice
+import ./helpers { distances, least_travel, model_is_safe, rail, small_run }
+
+fn parked(start: [Step], jobs: [Jobs]) -> List<List<Step>> {
+  park(rail(0, "KKK", 10, 200), start, jobs).map(setup => setup.positions)
+}
+
+test "an idle tool heads for its next job while the others are moving anyway" {
+  expect parked([0, 50, 100], [[30, none, none], [0, none, none], [0, none, 190]])
+    == [[30, 50, 130], [0, 50, 160], [0, 50, 190]]
+}
+
+test "an idle tool gets out of the way early" {
+  expect parked([0, 50, 100], [[30, none, none], [none, none, 45]])[0] == [30, 40, 70]
+}
+
+test "nothing moves between two orders that are alike" {
+  expect parked([0, 50, 100], [[0, none, none], [0, none, none], [0, none, 190]])
+    == [[0, 50, 100], [0, 50, 100], [0, 50, 190]]
+}
+
+test "only the working tools are lowered" {
+  setups = park(rail(0, "KKK", 10, 200), [0, 50, 100], [[none, 60, none]])
+  expect setups[0].lowered == [false, true, false]
+}
+
+test "parking adds no travel, and makes no changeover longer" {
+  var rng = random.new(3), shortened = 0
+  for _ in 0..150 {
+    run = small_run(edit rng, 6)
+    jobs = choice.assign(run.tools, run.start, run.orders)
+    var positions = copy run.start, if_pushed = copy run.start, travel = 0
+    for order, setup in park(run.tools, run.start, jobs) {
+      expect model_is_safe(run.tools, setup.positions)
+      next_if_pushed = pushed(run.tools, if_pushed, jobs[order])
+      moves = distances(positions, setup.positions)
+      longest = moves.max() else 0
+      longest_if_pushed = distances(if_pushed, next_if_pushed).max() else 0
+      expect longest <= longest_if_pushed
+      if longest < longest_if_pushed { shortened += 1 }
+
+      travel += moves.sum()
+      positions = setup.positions
+      if_pushed = next_if_pushed
+    }
+
+    expect travel == least_travel(run)
+  }
+
+  expect shortened > 0
+}

@@ -26,7 +26,7 @@ Fault is Shown {
 }
 
 // Each mark has exactly one lowered tool, of the right kind, and no other tool is lowered.
-spec fn makes_exactly(tools: [Tool], setup: Setup, marks: [Mark]) -> Bool {
+pub spec fn makes_exactly(tools: [Tool], setup: Setup, marks: [Mark]) -> Bool {
   setup.positions.size == tools.size
     and every mark in marks {
       any i in 0..tools.size {

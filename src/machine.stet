@@ -116,3 +116,8 @@ pub fn Machine.parse(source: [u8]) -> Machine {
   room = rails.room_when_idle(tools) else panic("the tools of each rail fit")
   Machine { step_mm: file.step_mm, ribbon: file.ribbon, rail_names, tools, home: room.leftmost }
 }
+
+// Returns a number of steps in millimeters, exactly.
+pub fn Machine.in_mm(self, steps: Int) -> Text {
+  Millimeters.units(steps * @step_mm.units).text().without_trailing_zeros()
+}

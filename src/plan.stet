@@ -1,0 +1,99 @@
+// Takes a run of orders all the way to its checked setup files.
+import ./changeover { Changeover, makes_exactly }
+import ./choice
+import ./layout { Mark }
+import ./legacy { Step }
+import ./machine { Machine }
+import ./orders { Order }
+import ./parking
+import ./rails { Kind, Tool, is_safe }
+import ./writer
+
+pub data Refusal { order: Text, line: Size, reason: Reason }
+
+pub type Reason =
+  | too_few(kind: Kind, needed: Int, fitted: Int)
+  | too_wide
+  | too_fine
+  | no_tool(kind: Kind, at_mm: Text)
+
+Refusal is Shown {
+  fn text(self) -> LogLine {
+    reason: LogLine = match @reason {
+      :too_few(kind, needed, fitted) => "needs {needed} {kind.plural}, and the machine has {fitted}"
+      :too_wide => "is wider than the ribbon"
+      :too_fine => "has a flap or a height of less than one machine step"
+      :no_tool(kind, at_mm) => {
+        "can't be set up: no {kind.name} can reach the {kind.line} at {at_mm} mm and stay clear of the other tools"
+      }
+    }
+
+    "line {@line}: order {@order} {reason}"
+  }
+}
+
+fn refusal(order: Order, reason: Reason) -> Refusal {
+  Refusal { order: order.name, line: order.line, reason }
+}
+
+table tools_needed(kind: Kind, strips: Int) -> Int {
+  :knife | _ => strips + 1
+  :wheel | _ => 2 * strips
+}
+
+fn marks_for(machine: Machine, order: Order) -> List<Mark> {
+  // This comes first, so that a huge count of strips is never laid out.
+  for kind in Kind.all {
+    needed = tools_needed(kind, order.strip_count())
+    fitted = machine.tools.count(tool => tool.kind == kind)
+    if needed > fitted { fail refusal(order, :too_few(kind, needed, fitted)) }
+  }
+
+  layout.marks(machine.ribbon, machine.step_mm, order.strips()) catch e {
+    fail refusal(order, match e {
+      :too_wide => :too_wide
+      :too_fine => :too_fine
+    })
+  }
+}
+
+// The files follow on from each other, and each makes its own order's marks.
+spec fn is_right(run: [Changeover], tools: [Tool], start: [Step], marks: [List<Mark>]) -> Bool {
+  run.size <= marks.size and every i in 0..run.size {
+    run[i].before == (if i == 0 { start } else { run[i - 1].after.positions })
+      and is_safe(tools, run[i].after.positions)
+      and makes_exactly(tools, run[i].after, marks[i])
+  }
+}
+
+fn write_and_check(tools: [Tool], start: [Step], marks: [List<Mark>]) -> List<Changeover> {
+  proved require is_safe(tools, start)
+  claim if succeeds {
+    result.size == marks.size and is_right(result, tools, start, marks)
+  }
+
+  jobs = choice.assign(tools, start, marks)
+  setups = parking.park(tools, start, jobs)
+  var run = List<Changeover>(), positions = copy start
+  for order, wanted in marks {
+    file = writer.encode(positions, setups[order])
+    checked = Changeover.checked(tools, positions, file, wanted)
+
+    // Each file starts from where the decoder says that the last one left the tools.
+    positions = checked.after.positions
+    run.push(checked)
+  }
+
+  run
+}
+
+// Returns the changeover into each order. Fails with a Refusal if any order can't be made.
+pub fn plan(machine: Machine, start: [Step], orders: [Order]) -> List<Changeover> {
+  proved require is_safe(machine.tools, start)
+  claim if succeeds { result.size == orders.size }
+
+  marks = orders.map(order => marks_for(machine, order))
+  write_and_check(machine.tools, start, marks) catch choice.Impossible(e) {
+    fail refusal(orders[e.order], :no_tool(e.mark.kind, machine.in_mm(e.mark.step)))
+  }
+}

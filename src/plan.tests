@@ -1,0 +1,72 @@
+import random
+import ./changeover { Fault }
+import ./helpers { model_is_safe }
+import ./legacy { Legacy, Setup }
+import ./machine { Length }
+import ./orders { Carton }
+
+const example: [u8] = embed "../examples/machine.json"
+
+fn order_of(across: Int, width: Length, height: Length) -> Order {
+  Order { name: "A", line: 2, cartons: [(Carton { length: 2000, width, height }, across)] }
+}
+
+fn refusal_of(order: Order) -> Text {
+  machine = Machine.parse(example)
+  _ = plan(machine, machine.home, [order]) catch Refusal(e) { return "{e}" }
+  "accepted"
+}
+
+test "a refusal says which order, and why" {
+  expect refusal_of(order_of(7, 100, 100))
+    == "line 2: order A needs 8 knives, and the machine has 7"
+  expect refusal_of(order_of(2, 700, 550.1)) == "line 2: order A is wider than the ribbon"
+  expect refusal_of(order_of(1, 300, 0.01))
+    == "line 2: order A has a flap or a height of less than one machine step"
+  expect refusal_of(order_of(1, 100, 49.8))
+    == "line 2: order A can't be set up: no knife can reach the cut at 1325.1 mm and stay clear of the other tools"
+  expect refusal_of(order_of(1, 100, 50)) == "accepted"
+}
+
+test "nothing is returned if the old decoder disagrees" {
+  machine = Machine.parse(example)
+  lowered = List.filled(machine.tools.size, false)
+  Legacy.decode.answer_next(Setup { positions: machine.home, lowered })
+  expect plan(machine, machine.home, [order_of(2, 300, 200)]) fails Fault.wrong_marks
+}
+
+// The sizes aren't whole steps, so any rounding that carried over would soon show.
+test "after hundreds of orders, the tools are still on the nearest steps" {
+  machine = Machine.parse(example)
+  var rng = random.new(4), sizes = List<(Int, Int, Int)>()  // The lengths are in micrometers.
+  for _ in 0..300 {
+    sizes.push((1 + rng.below(4), 150_000 + rng.below(150_000), 120_000 + rng.below(180_000)))
+  }
+
+  run = plan(machine, machine.home, sizes.map(((across, width, height)) => {
+    order_of(across, Length.units(1000 * width), Length.units(1000 * height))
+  }))
+
+  var positions = copy machine.home
+  for at, (across, width, height) in sizes {
+    setup = Legacy.decode(positions, run[at].file)
+    positions = setup.positions
+    expect model_is_safe(machine.tools, positions)
+
+    left = 1_400_000.0 - F64(across * (width + height)) / 2.0
+    var wanted: List<(Kind, F64)> = [(:knife, left)]
+    for strip in 0..across {
+      edge = left + F64(strip * (width + height))
+      wanted.push((:wheel, edge + F64(width) / 2.0))
+      wanted.push((:wheel, edge + F64(width) / 2.0 + F64(height)))
+      wanted.push((:knife, edge + F64(width + height)))
+    }
+
+    expect setup.lowered.count(is_lowered => is_lowered) == wanted.size
+    for (kind, place) in wanted {
+      expect any i, tool in machine.tools {
+        setup.lowered[i] and tool.kind == kind and (F64(100 * positions[i]) - place).abs() <= 50.0
+      }
+    }
+  }
+}

@@ -117,7 +117,9 @@ pub fn Machine.parse(source: [u8]) -> Machine {
   Machine { step_mm: file.step_mm, ribbon: file.ribbon, rail_names, tools, home: room.leftmost }
 }
 
-// Returns a number of steps in millimeters, exactly.
+// Returns a number of steps in millimeters, exactly, and with as many places as a step has.
 pub fn Machine.in_mm(self, steps: Int) -> Text {
-  Millimeters.units(steps * @step_mm.units).text().without_trailing_zeros()
+  zeros = @step_mm.text().size - @step_mm.text().without_trailing_zeros().size
+  text = Millimeters.units(steps * @step_mm.units).text()
+  text[..text.size - zeros]
 }

@@ -48,3 +48,9 @@ test "a wrong or misspelled setting is refused" {
 
   expect Machine.parse(small.replace(right, wrong)) fails json.Error { .. }
 }
+
+test "millimeters have as many places as a step" {
+  expect Machine.parse(small).in_mm(100) == "30.0"
+  expect Machine.parse(small.replace("0.3", "0.79375")).in_mm(3) == "2.38125"
+  expect Machine.parse(small.replace("0.3", "10")).in_mm(10) == "100"
+}

@@ -1,0 +1,100 @@
+// These tests run the real main, and the real C decoder, on a simulated machine.
+import ./legacy { Legacy, Setup }
+import server/scenarios {
+  CommandResult, check_all_or_nothing, check_concurrent, read_file, read_file_bytes, run_command,
+  write_file,
+}
+
+const machine_json = `
+  {"step_mm": 0.5, "ribbon": {"from_mm": 0, "to_mm": 1000}, "rails": [
+    {"name": "top", "from_mm": 0, "to_mm": 1000, "spacing_mm": 50, "tools": [
+      {"name": "K1", "kind": "knife"}, {"name": "W1", "kind": "wheel"},
+      {"name": "W2", "kind": "wheel"}, {"name": "K2", "kind": "knife"},
+      {"name": "K3", "kind": "knife", "from_mm": 900}]}]}
+  `
+
+const header = "order,across,length_mm,width_mm,height_mm\n"
+
+fn with_tool(scene: fn()) {
+  lineup = "{header}small,1,300,200,100\ntall,1,300,200,401\n"
+  files: List<(Str, [u8])> = [("machine", machine_json), ("orders", lineup)]
+  scenarios.run(main, autostart: false, files: files, scene)
+}
+
+fn saved(path: Str) -> List<u8> { read_file_bytes(path) else panic("the file wasn't saved") }
+
+test "the saved files decode to the orders, and their travel is reported" with scenarios {
+  with_tool(() => {
+    table_text = """
+      file      order  tools_moved  travel_mm  longest_move_mm
+      0001.slt  small            4     1700.0            500.0
+      0002.slt  tall             4      602.0            150.5
+      total                            2302.0
+      """
+    expect run_command("machine orders -o out") == CommandResult { stdout: "{table_text}\n" }
+    expect read_file("out/travel.csv")
+      == "file,order,tools_moved,travel_mm,longest_move_mm\n0001.slt,small,4,1700.0,500.0\n0002.slt,tall,4,602.0,150.5\n"
+
+    first = Legacy.decode([0, 100, 200, 300, 1800], saved("out/0001.slt"))
+    expect first
+      == Setup { positions: [700, 900, 1100, 1300, 1800], lowered: [true, true, true, true, false] }
+    expect Legacy.decode(first.positions, saved("out/0002.slt")).positions
+      == [399, 599, 1401, 1601, 1800]
+  })
+}
+
+test "one impossible order stops the whole run" with scenarios {
+  with_tool(() => {
+    write_file("orders", "{header}small,1,300,200,100\nhuge,1,900,800,201\n")
+    expect run_command("machine orders -o out") == CommandResult {
+      exit_code: 1,
+      stderr: "slitter: orders: line 3: order huge is wider than the ribbon\n",
+    }
+
+    expect read_file_bytes("out/0001.slt") is none
+  })
+}
+
+test "bad input is reported with its file" with scenarios {
+  with_tool(() => {
+    expect run_command("missing orders -o out")
+      == CommandResult { exit_code: 2, stderr: "slitter: \"missing\": no such file or folder\n" }
+    write_file("orders", header)
+    expect run_command("machine orders -o out")
+      == CommandResult { exit_code: 2, stderr: "slitter: orders: there are no orders\n" }
+    expect run_command("machine orders").exit_code == 2
+  })
+}
+
+test "nothing is saved if the old decoder disagrees" with scenarios {
+  Legacy.decode.answer_next(Setup { positions: [0; 5], lowered: [false; 5] })
+  with_tool(() => {
+    expect run_command("machine orders -o out").exit_code == 4
+    expect read_file_bytes("out/0001.slt") is none
+  })
+}
+
+test "an earlier run's files are never overwritten" with scenarios {
+  with_tool(() => {
+    expect run_command("machine orders -o out").exit_code == 0
+    before = saved("out/0001.slt")
+    write_file("orders", "{header}other,1,300,200,200\n")
+    expect run_command("machine orders -o out") == CommandResult {
+      exit_code: 3,
+      stderr: "slitter: can't save the setups: \"out\": it already exists\n",
+    }
+
+    expect saved("out/0001.slt") == before
+  })
+}
+
+test "whatever fails, all of the files are saved or none" with scenarios {
+  with_tool(() => check_all_or_nothing("machine orders -o out"))
+}
+
+test "two runs into one folder don't mix their files" with scenarios {
+  with_tool(() => {
+    write_file("others", "{header}other,1,300,200,200\n")
+    check_concurrent("machine orders -o out", "machine others -o out", busy: ["busy"])
+  })
+}

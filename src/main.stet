@@ -1,4 +1,4 @@
-// slitter MACHINE ORDERS --out FOLDER
+// slitter MACHINE ORDERS --out FOLDER [--from POSITIONS [--after N]]
 //
 // Writes a setup file for each order, and prints the travel that each changeover needs.
 import cli
@@ -6,9 +6,11 @@ import file_trees
 import io
 import system
 import ./changeover { Changeover }
+import ./legacy { Step }
 import ./machine { Machine }
 import ./orders { Order }
 import ./plan
+import ./positions
 import ./report
 
 // Writes a slitter's setup files for a run of orders.
@@ -16,7 +18,9 @@ data Options {
   machine: cli.File,  // the machine's rails and tools, in JSON
   orders: cli.File,   // the orders, in CSV
   out: cli.File,      // a new or empty folder for the setup files
-}
+  from: cli.File?,    // start where an earlier run's positions.csv ends, and not from home
+  after: Size?,       // start after setup N of that run, and not after its last
+} where after is none or from is not none, "--after needs --from"
 
 Options is cli.Cli {
   machine as "MACHINE", orders as "ORDERS", out as "-o --out FOLDER"
@@ -38,7 +42,7 @@ fn read<T: Owned, E: Shown>(file: cli.File, parse: fn(Str) -> T fails E) -> T {
 }
 
 // The folder appears whole or not at all, and never takes the place of one that has files.
-fn save(folder: cli.File, machine: Machine, orders: [Order], run: [Changeover]) {
+fn save(folder: cli.File, machine: Machine, start: [Step], orders: [Order], run: [Changeover]) {
   options = system.TreeOptions {
     max_total_bytes: Size.largest(),
     max_entries: Size.largest(),
@@ -52,15 +56,22 @@ fn save(folder: cli.File, machine: Machine, orders: [Order], run: [Changeover]) 
     }
 
     tree.add_file("travel.csv", add => add(report.travel_csv(machine, orders, run)))
+    tree.add_file("positions.csv", add => add(positions.write(machine, start, orders, run)))
   }) catch e {
     fail Failure { trouble: :lost_output, message: "can't save the setups: {e}" }
   }
 }
 
+fn starting_positions(options: Options, machine: Machine) -> List<Step> {
+  file = options.from else return machine.home
+  read(file, text => positions.read(machine, text, options.after))
+}
+
 fn write_setups(options: Options) {
   machine = read(options.machine, text => Machine.parse(text))
   lineup = read(options.orders, text => orders.parse(text))
-  run = plan.plan(machine, machine.home, lineup) catch e {
+  start = starting_positions(options, machine)
+  run = plan.plan(machine, start, lineup) catch e {
     fail match e {
       plan.Refusal(refusal) => {
         Failure { trouble: :impossible_order, message: "{options.orders}: {refusal}" }
@@ -71,7 +82,7 @@ fn write_setups(options: Options) {
     }
   }
 
-  save(options.out, machine, lineup, run)
+  save(options.out, machine, start, lineup, run)
   io.write_stdout(report.travel_table(machine, lineup, run)) catch e {
     fail Failure { trouble: :lost_output, message: "the setups are saved, but can't print: {e}" }
   }

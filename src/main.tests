@@ -98,3 +98,54 @@ test "two runs into one folder don't mix their files" with scenarios {
     check_concurrent("machine orders -o out", "machine others -o out", busy: ["busy"])
   })
 }
+
+test "positions.csv lists every tool in every setup" with scenarios {
+  with_tool(() => {
+    write_file("orders", "{header}small,1,300,200,100\n")
+    expect run_command("machine orders -o out").exit_code == 0
+    expected = """
+      setup,order,rail,tool,state,step,position_mm
+      0,,top,K1,parked,0,0.0
+      0,,top,W1,parked,100,50.0
+      0,,top,W2,parked,200,100.0
+      0,,top,K2,parked,300,150.0
+      0,,top,K3,parked,1800,900.0
+      1,small,top,K1,cut,700,350.0
+      1,small,top,W1,crease,900,450.0
+      1,small,top,W2,crease,1100,550.0
+      1,small,top,K2,cut,1300,650.0
+      1,small,top,K3,parked,1800,900.0
+      """
+    expect read_file("out/positions.csv") == "{expected}\n"
+  })
+}
+
+test "an order's name can't run as a formula in a spreadsheet" with scenarios {
+  with_tool(() => {
+    write_file("orders", "{header}=1+1,1,300,200,100\n")
+    expect run_command("machine orders -o out").exit_code == 0
+    expect saved("out/positions.csv").contains("'=1+1")
+      and saved("out/travel.csv").contains("'=1+1")
+  })
+}
+
+test "a run can start where an earlier one ended, or partway through it" with scenarios {
+  (after, start): (Str, List<Step>) =
+    each(("", [399, 599, 1401, 1601, 1800]), ("--after 1", [700, 900, 1100, 1300, 1800]))
+
+  with_tool(() => {
+    expect run_command("machine orders -o first").exit_code == 0
+    write_file("rush", "{header}rush,1,300,300,100\n")
+    expect run_command("machine rush -o second --from first/positions.csv {after}").exit_code == 0
+    expect Legacy.decode(start, saved("second/0001.slt")).positions == [600, 900, 1100, 1400, 1800]
+  })
+}
+
+test "a start that can't be used is refused" with scenarios {
+  with_tool(() => {
+    expect run_command("machine orders -o out --after 1").stderr.contains("--after needs --from")
+    write_file("start", "setup,tool,step\n0,K1,0\n")
+    expect run_command("machine orders -o out --from start")
+      == CommandResult { exit_code: 2, stderr: "slitter: start: \"W1\" has no position\n" }
+  })
+}

@@ -68,14 +68,19 @@ fn Bank.has_enough_tools(self, rests: [Rest], marks: [Mark]) -> Bool {
 }
 
 // A search through the ways to make one order's marks.
-pub type Search { marks: List<Mark>, known: Map<(Size, List<Rest>), Bool> }
+pub type Search { marks: List<Mark>, known: Map<(Size, List<Rest>), Bool>, max_known: Int? = none }
 
 pub fn Search.new(marks: [Mark]) -> Search { Search { marks, known: Map() } }
+
+// After this many more states, `can_finish` says no to any that it doesn't know. A yes is still
+// right, and from a state that got one, some next tool always leads to another.
+pub fn Search.limit_effort(edit self, states: Size) { @max_known = @known.size + states }
 
 // Whether what's left of the rails can make all of the marks from `at` on.
 pub fn Search.can_finish(edit self, bank: Bank, at: Size, rests: List<Rest>) -> Bool {
   if at == @marks.size { return true }
   if @known.get((at, rests)) is some(answer) { return answer }
+  if @max_known is some(limit) and @known.size >= limit { return false }
   if not bank.has_enough_tools(rests, @marks[at..]) { return false }
 
   answer = @try_each_tool(bank, at, rests)

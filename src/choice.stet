@@ -12,6 +12,10 @@ import ./rails { Tool }
 const drafts_kept = 256
 const plans_kept = 32
 
+// How many states are explored to find cheaper ways to make an order, once one way is known. Only a
+// crowded order on many rails comes near this.
+const usual_effort = 500_000
+
 // For each tool, the step where it works in one order, or none if it's idle.
 pub type Jobs = List<Step?>
 
@@ -128,13 +132,20 @@ fn finish_order(
 }
 
 // Fills in the jobs of one bank's tools.
-fn assign_bank(bank: Bank, start: [Step], orders: [List<Mark>], edit jobs: List<Jobs>) {
+fn assign_bank(
+  bank: Bank,
+  start: [Step],
+  orders: [List<Mark>],
+  effort: Size,
+  edit jobs: List<Jobs>,
+) {
   var plans: List<Plan> = [Plan { positions: start, travel: 0 }], history = List<List<Choice>>()
   for order, all_marks in orders {
     marks = bank.share_of(all_marks)
     var search = Search(marks)
     if search.find_impossible(bank) is some(mark) { fail Impossible { order, mark } }
 
+    search.limit_effort(effort)
     drafts = draft_order(bank, edit search, plans, marks)
     (finished, choices) = finish_order(bank.tools, plans, drafts, marks)
     plans = finished
@@ -150,8 +161,13 @@ fn assign_bank(bank: Bank, start: [Step], orders: [List<Mark>], edit jobs: List<
 }
 
 // Returns the tools' jobs in each order.
-pub fn assign(tools: [Tool], start: [Step], orders: [List<Mark>]) -> List<Jobs> {
+pub fn assign(
+  tools: [Tool],
+  start: [Step],
+  orders: [List<Mark>],
+  effort: Size = usual_effort,
+) -> List<Jobs> {
   var jobs = List.filled<Jobs>(orders.size, List.filled(tools.size, none))
-  for each_bank in bank.split(tools) { assign_bank(each_bank, start, orders, edit jobs) }
+  for each_bank in bank.split(tools) { assign_bank(each_bank, start, orders, effort, edit jobs) }
   jobs
 }

@@ -2,9 +2,9 @@ import random
 import ./helpers { Run, crease, cut, distances, least_travel, rail, small_run }
 
 // Also checks that the jobs are the orders' marks.
-fn travel_when_pushed(run: Run) -> Int {
+fn travel_when_pushed(run: Run, effort: Size = usual_effort) -> Int {
   var positions = copy run.start, travel = 0
-  for order, jobs in assign(run.tools, run.start, run.orders) {
+  for order, jobs in assign(run.tools, run.start, run.orders, effort) {
     var made = List<Mark>()
     for at, job in jobs {
       if job is some(step) { made.push(Mark { kind: run.tools[at].kind, step }) }
@@ -52,4 +52,14 @@ test "an order is found even if every cheap start is a dead end" {
   start = List.filled_by<Step>(24, at => 770 + 10 * at) + [100, 150]
   jobs = assign(tools, start, [marks])[0]
   expect jobs.filter_map(job => job).sorted() == marks.map(mark => mark.step)
+}
+
+test "running out of effort can cost travel, but never an order" {
+  var rng = random.new(5), worse = 0
+  for _ in 0..150 {
+    run = small_run(edit rng, 4)
+    if travel_when_pushed(run, effort: rng.below(4)) > travel_when_pushed(run) { worse += 1 }
+  }
+
+  expect worse > 0
 }

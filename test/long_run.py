@@ -1,0 +1,124 @@
+#!/usr/bin/env python3
+"""Runs the built program on a long run and on a crowded machine.
+
+The files are checked here from legacy/slit.h's description alone, in exact fractions, and one move
+at a time.
+"""
+import csv
+import json
+import os
+import random
+import struct
+import subprocess
+import zlib
+from fractions import Fraction
+from pathlib import Path
+
+CENTER = 1400
+RAIL_END = 2800
+
+
+class Machine:
+    def __init__(self, step, spacing, patterns):
+        self.step, self.spacing = Fraction(step), spacing
+        self.tools = [(rail, kind) for rail, pattern in enumerate(patterns) for kind in pattern]
+        gap = -(-spacing // self.step)
+        self.positions = [at * gap for pattern in patterns for at in range(len(pattern))]
+        rails = [
+            {
+                "name": f"rail{rail}", "from_mm": 0, "to_mm": RAIL_END, "spacing_mm": spacing,
+                "tools": [
+                    {"name": f"{kind}{rail}-{at}", "kind": "knife" if kind == "K" else "wheel"}
+                    for at, kind in enumerate(pattern)
+                ],
+            }
+            for rail, pattern in enumerate(patterns)
+        ]
+        ribbon = {"from_mm": CENTER - 1250, "to_mm": CENTER + 1250}
+        description = {"step_mm": float(step), "ribbon": ribbon, "rails": rails}
+        Path("machine.json").write_text(json.dumps(description))
+
+    def move(self, tool, distance):
+        self.positions[tool] += distance
+        assert 0 <= self.positions[tool] * self.step <= RAIL_END
+        for right in (tool, tool + 1):
+            if 0 < right < len(self.tools) and self.tools[right - 1][0] == self.tools[right][0]:
+                gap = self.positions[right] - self.positions[right - 1]
+                assert gap * self.step >= self.spacing
+
+    def load(self, file):
+        """Makes a file's moves. Returns their lengths, and the lowered tools' places and kinds."""
+        count = len(self.tools)
+        start = zlib.crc32(struct.pack(f"<{count}I", *self.positions))
+        assert file[:10] == b"SLT1" + struct.pack("<HI", count, start)
+        assert file[-4:] == struct.pack("<I", zlib.crc32(file[:-4]))
+        moves_at = 10 + (count + 7) // 8
+        lowered = int.from_bytes(file[10:moves_at], "little")
+        moves = list(struct.iter_unpack("<Hi", file[moves_at + 2:-4]))
+        assert file[moves_at:moves_at + 2] == struct.pack("<H", len(moves))
+        for tool, distance in moves:
+            self.move(tool, distance)
+
+        working = [
+            (self.positions[at] * self.step, kind)
+            for at, (_, kind) in enumerate(self.tools) if lowered >> at & 1
+        ]
+        return [abs(distance) * self.step for _, distance in moves], sorted(working)
+
+
+def wanted_marks(order):
+    strips = [
+        (Fraction(width), Fraction(height)) for across, width, height in order for _ in range(across)
+    ]
+    place = CENTER - sum(width + height for width, height in strips) / 2
+    marks = [(place, "K")]
+    for width, height in strips:
+        for distance, kind in (width / 2, "W"), (height, "W"), (width / 2, "K"):
+            place += distance
+            marks.append((place, kind))
+    return marks
+
+
+def check_run(machine, orders, folder, *options):
+    rows = [
+        f"order{number},{across},900,{width},{height}\n"
+        for number, order in enumerate(orders) for across, width, height in order
+    ]
+    Path("orders.csv").write_text("order,across,length_mm,width_mm,height_mm\n" + "".join(rows))
+    command = [os.environ["PROGRAM"], "machine.json", "orders.csv", "--out", folder, *options]
+    subprocess.run(command, check=True, stdout=subprocess.DEVNULL, timeout=120)
+
+    files = sorted(Path(folder).glob("*.slt"))
+    report = list(csv.DictReader(Path(folder, "travel.csv").read_text().splitlines()))
+    assert len(files) == len(report) == len(orders)
+    for order, file, row in zip(orders, files, report):
+        distances, working = machine.load(file.read_bytes())
+        wanted = wanted_marks(order)
+        assert [kind for _, kind in working] == [kind for _, kind in wanted]
+        for (place, _), (exact, _) in zip(working, wanted):
+            assert abs(place - exact) <= machine.step / 2
+
+        assert row["file"] == file.name and int(row["tools_moved"]) == len(distances)
+        assert Fraction(row["travel_mm"]) == sum(distances)
+        assert Fraction(row["longest_move_mm"]) == max(distances, default=0)
+
+
+def random_orders(count):
+    def size():
+        return f"{random.uniform(150, 300):.2f}"
+
+    return [
+        [(random.randint(1, 2), size(), size()) for _ in range(random.randint(1, 2))]
+        for _ in range(count)
+    ]
+
+
+random.seed(1)
+
+# Its step is 1/32 in, so almost no metric size is a whole number of steps.
+inch_machine = Machine("0.79375", 110, ["K" * 7, "W" * 6, "W" * 6])
+check_run(inch_machine, random_orders(10_000), "first")
+check_run(inch_machine, random_orders(100), "second", "--from", "first/positions.csv")
+
+# This order once took gigabytes to plan.
+check_run(Machine("0.1", 110, ["KWW" * 4 + "K"] * 6), [[(18, "63", "63")]], "crowded")

@@ -31,7 +31,7 @@ pub fn write(machine: Machine, start: [Step], orders: [Order], run: [Changeover]
 // Only these columns are read, so a short file can be written by hand from the machine's counters.
 data Row { setup: Size, tool: Text, step: Step }
 
-Row is csv.Csv
+Row is csv.Csv { is_saved = true }
 
 pub type Problem =
   | no_such_setup

@@ -21,3 +21,19 @@
 5. An order that the machine can make is never refused.
 6. The travel that's reported is the travel that the files cause.
 7. I get all of a run's setup files or none, and an earlier run's are never overwritten.
+
+## Other rules
+- One order that can't be made stops the whole run, and only one such order is named.
+- An order's name can't come back after another order's rows, since that suggests a missorted sheet.
+- Other columns in the orders are ignored, but an unknown field in the machine is an error.
+- A place exactly halfway between two steps goes to the right one. Two strips of the same box can
+  therefore differ by a step, as they can whenever a size isn't a whole number of steps.
+- An order is refused if two of its lines fall on the same step.
+- Spacing is rounded up to whole steps, and reach is rounded inward.
+- Tools on different rails never get in each other's way.
+- Lengths have at most six decimal places, and go up to a kilometer. The file format allows 65,535
+  tools and 2,147,483,647 steps.
+- Tool names are unique on the whole machine, and so are rail names.
+- Each run numbers its setups from 1. Setup 0 in positions.csv is where it started.
+- `--from` reads only the columns `setup`, `tool` and `step`, so its file can be written by hand.
+- The folder above `--out` has to exist.

@@ -57,8 +57,8 @@ A flap is half of the box's shorter side. The strips are centered on the ribbon.
   and put each chosen tool on its mark.
 - That order and spacing also hold during a changeover, whether the tools move one at a time in the
   writer's order, or all at once at the same speed.
-- Given an order's strips, there's one cut on each edge, shared by the strips beside it, and two
-  creases in each strip. Each is on the step nearest to its exact place.
+- If an order's strips are laid out, each edge has one cut, shared by the strips beside it, and
+  each strip has two creases. Each is on the step nearest to its exact place.
 - The travel that's worked out for a changeover is that between its decoded positions.
 
 **Checked on every run,** by a check that's proved to pass nothing else: the old decoder, starting

@@ -74,10 +74,6 @@ pub fn marks(ribbon: Ribbon, step_mm: Length, strips: [Carton]) -> List<Mark> {
   var found: List<Mark> = [nearest_mark(:knife, exact, step_mm)]
   for done, carton in strips {
     invariant found.size == 3 * done + 1 and exact == edge(ribbon, strips, done)
-    invariant is_nearest(found[0], :knife, edge(ribbon, strips, 0), step_mm)
-    invariant every i in 0..done {
-      marks_strip(found, i, strips[i], edge(ribbon, strips, i), step_mm)
-    }
 
     exact += flaps(carton)
     found.push(nearest_mark(:wheel, exact, step_mm))

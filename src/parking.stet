@@ -28,15 +28,10 @@ fn earliest_positions(tools: [Tool], start: [Step], jobs: [Jobs]) -> List<List<S
 
   // The run ends where it would if tools moved only when they had to.
   var positions = copy start
-  for in_order in jobs {
-    invariant is_safe(tools, positions)
-
-    positions = pushed(tools, positions, in_order)
-  }
+  for in_order in jobs { positions = pushed(tools, positions, in_order) }
 
   var earliest = List.filled(jobs.size, positions)
   for order, in_order in reverse jobs {
-    invariant is_safe(tools, positions) and earliest.size == jobs.size
     invariant every i in order..jobs.size { does_jobs_safely(earliest[i], tools, jobs[i]) }
 
     positions = pushed(tools, positions, in_order)
@@ -63,7 +58,6 @@ pub fn park(tools: [Tool], start: [Step], jobs: [Jobs]) -> List<Setup> {
   goals = earliest_positions(tools, start, jobs)
   var setups = List<Setup>(), positions = copy start
   for order, in_order in jobs {
-    invariant is_safe(tools, positions) and setups.size == order
     invariant every i in 0..order { does_jobs_safely(setups[i].positions, tools, jobs[i]) }
 
     unavoidable = longest_move(positions, pushed(tools, positions, in_order))

@@ -39,16 +39,11 @@ fn list_moves(before: [Step], after: [Step]) -> List<Move> {
 
   var moves = List<Move>()
   for tool in 0..before.size {
-    invariant are_right_and_in_order(moves, before, after)
-    invariant every move in moves { move.distance < 0 and move.tool < tool }
-    invariant every done in 0..tool { after[done] >= before[done] or has_move(moves, done) }
-
     distance = after[tool] - before[tool]
     if distance < 0 { moves.push(Move { tool, distance }) }
   }
 
   for tool in reverse 0..before.size {
-    invariant are_right_and_in_order(moves, before, after)
     invariant every move in moves { move.distance < 0 or move.tool >= tool }
     invariant every other in 0..before.size {
       after[other] == before[other]

@@ -25,8 +25,15 @@ spec fn edge(ribbon: Ribbon, strips: [Carton], count: Int) -> Int {
   ribbon.from_mm.units + ribbon.to_mm.units - total_width(strips) + 2 * total_width(strips[..count])
 }
 
+// A place that's halfway between two steps goes to the right one.
+spec fn nearest_step(exact: Int, step_mm: Length) -> Int {
+  claim -step_mm.units < 2 * result * step_mm.units - exact <= step_mm.units
+
+  (exact + step_mm.units).floor_div(2 * step_mm.units)
+}
+
 spec fn is_nearest(mark: Mark, kind: Kind, exact: Int, step_mm: Length) -> Bool {
-  mark.kind == kind and (2 * mark.step * step_mm.units - exact).abs() <= step_mm.units
+  mark.kind == kind and mark.step == nearest_step(exact, step_mm)
 }
 
 // A strip has a crease beside each flap, and then a cut on its right edge.
@@ -39,8 +46,29 @@ spec fn marks_strip(marks: [Mark], at: Int, carton: Carton, left: Int, step_mm: 
     and is_nearest(marks[3 * at + 3], :knife, right, step_mm)
 }
 
+// The marks are a cut on the left edge, and then three for each strip. So a strip's right cut is
+// the next one's left cut.
+pub spec fn are_marks_of(marks: [Mark], ribbon: Ribbon, step_mm: Length, strips: [Carton]) -> Bool {
+  marks.size == 3 * strips.size + 1
+    and is_nearest(marks[0], :knife, edge(ribbon, strips, 0), step_mm)
+    and every i in 0..strips.size {
+      marks_strip(marks, i, strips[i], edge(ribbon, strips, i), step_mm)
+    }
+}
+
+pub spec fn fits_on(ribbon: Ribbon, strips: [Carton]) -> Bool {
+  total_width(strips) <= ribbon.to_mm.units - ribbon.from_mm.units
+}
+
 pub spec fn is_left_to_right(marks: [Mark]) -> Bool {
-  every i in 1..marks.size { marks[i - 1].step < marks[i].step }
+  every j in 0..marks.size {
+    every i in 0..j { marks[i].step < marks[j].step }
+  }
+}
+
+// Whether a flap or the height is less than one step.
+pub spec fn is_finer_than(step_mm: Length, carton: Carton) -> Bool {
+  both_flaps(carton) < 2 * step_mm.units or carton.height.units < step_mm.units
 }
 
 fn nearest_mark(kind: Kind, exact: Int, step_mm: Length) -> Mark {
@@ -53,18 +81,24 @@ fn flaps(carton: Carton) -> Int { min(carton.length, carton.width).units }
 
 // Centers the strips on the ribbon, and returns their marks from left to right.
 pub fn marks(ribbon: Ribbon, step_mm: Length, strips: [Carton]) -> List<Mark> {
-  claim (fails Problem.too_wide)
-    == (total_width(strips) > ribbon.to_mm.units - ribbon.from_mm.units)
   claim if succeeds {
-    is_left_to_right(result) and result.size == 3 * strips.size + 1
+    are_marks_of(result, ribbon, step_mm, strips) and is_left_to_right(result)
   }
 
-  // The marks are a cut on the left edge, and then three for each strip. So a strip's right cut is
-  // the next one's left cut.
-  claim if succeeds {
-    is_nearest(result[0], :knife, edge(ribbon, strips, 0), step_mm) and every i in 0..strips.size {
-      marks_strip(result, i, strips[i], edge(ribbon, strips, i), step_mm)
+  claim (fails Problem.too_wide) == not fits_on(ribbon, strips)
+
+  // Strips that fit are only refused if two of their lines fall on the same step.
+  claim if fails Problem.too_fine {
+    every others: List<Mark> {
+      if are_marks_of(others, ribbon, step_mm, strips) {
+        any i in 1..others.size { others[i - 1].step == others[i].step }
+      }
     }
+  }
+
+  // That never happens to boxes of an ordinary size.
+  claim if fails Problem.too_fine {
+    any carton in strips { is_finer_than(step_mm, carton) }
   }
 
   width = strips.sum(carton => flaps(carton) + carton.height.units)
@@ -83,6 +117,69 @@ pub fn marks(ribbon: Ribbon, step_mm: Length, strips: [Carton]) -> List<Mark> {
     found.push(nearest_mark(:knife, exact, step_mm))
   }
 
+  prove are_marks_of(found, ribbon, step_mm, strips)
+  prove every i in 1..found.size {
+    found[i - 1].step < found[i].step
+      or (found[i - 1].step == found[i].step and is_finer_than(step_mm, strips[(i - 1) / 3]))
+  } by {
+    neighbors_are_apart(found, ribbon, step_mm, strips, i)
+  }
+
   if any i in 1..found.size { found[i - 1].step >= found[i].step } { fail Problem.too_fine }
   found
+}
+
+// Strips have only one list of marks.
+pub proof fn marks_are_unique(
+  a: [Mark],
+  b: [Mark],
+  ribbon: Ribbon,
+  step_mm: Length,
+  strips: [Carton],
+) {
+  about are_marks_of(a, ribbon, step_mm, strips), are_marks_of(b, ribbon, step_mm, strips)
+
+  require are_marks_of(a, ribbon, step_mm, strips), are_marks_of(b, ribbon, step_mm, strips)
+
+  claim a == b
+
+  prove every i in 1..a.size { a[i] == b[i] } by {
+    spec strip = (i - 1) / 3
+    prove marks_strip(a, strip, strips[strip], edge(ribbon, strips, strip), step_mm)
+    prove marks_strip(b, strip, strips[strip], edge(ribbon, strips, strip), step_mm)
+  }
+}
+
+proof fn rounding_keeps_order(left: Int, right: Int, step_mm: Length) {
+  require left <= right
+  claim nearest_step(left, step_mm) <= nearest_step(right, step_mm)
+  claim if right - left >= 2 * step_mm.units {
+    nearest_step(left, step_mm) < nearest_step(right, step_mm)
+  }
+}
+
+proof fn neighbors_are_apart(
+  found: [Mark],
+  ribbon: Ribbon,
+  step_mm: Length,
+  strips: [Carton],
+  at: Int,
+) {
+  require are_marks_of(found, ribbon, step_mm, strips), 1 <= at < found.size
+  claim found[at - 1].step <= found[at].step
+  claim found[at - 1].step < found[at].step or is_finer_than(step_mm, strips[(at - 1) / 3])
+
+  strip = (at - 1) / 3
+  left = edge(ribbon, strips, strip)
+  flap = both_flaps(strips[strip])
+  right = left + 2 * (flap + strips[strip].height.units)
+  if strip > 0 {
+    prove marks_strip(found, strip - 1, strips[strip - 1], edge(ribbon, strips, strip - 1), step_mm)
+  }
+
+  prove found[3 * strip].step == nearest_step(left, step_mm)
+  prove marks_strip(found, strip, strips[strip], left, step_mm)
+  rounding_keeps_order(left, left + flap, step_mm)
+  rounding_keeps_order(left + flap, right - flap, step_mm)
+  rounding_keeps_order(right - flap, right, step_mm)
 }

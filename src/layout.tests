@@ -33,3 +33,8 @@ test "an order may fill the ribbon, but no more" {
 test "a panel that rounds to nothing is refused" {
   expect steps(1, [Carton { length: 100, width: 100, height: 0.4 }]) fails Problem.too_fine
 }
+
+test "a panel of less than a step is made if its lines still round apart" {
+  expect steps(1, [Carton { length: 100.6, width: 100.6, height: 1 }]) == [549, 600, 601, 651]
+  expect steps(1, [Carton { length: 1, width: 1, height: 100.4 }]) == [549, 550, 650, 651]
+}

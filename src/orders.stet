@@ -46,9 +46,21 @@ pub fn parse(text: Str) -> List<Order> {
   orders
 }
 
-pub fn Order.strip_count(self) -> Int { @cartons.sum(((_, across)) => across) }
+// Each row's carton, as many times as it runs across, after those of the rows above it.
+pub spec fn side_by_side(cartons: [(Carton, Across)]) -> [Carton] {
+  (carton, across) = cartons.last() else return []
+  side_by_side(cartons[..cartons.size - 1]) + range_list(0, across).map(_ => carton)
+}
+
+pub fn Order.strip_count(self) -> Int {
+  claim result == side_by_side(@cartons).size
+
+  @cartons.sum(((_, across)) => across)
+}
 
 // Returns the carton that each strip becomes, from left to right.
 pub fn Order.strips(self) -> List<Carton> {
+  claim result == side_by_side(@cartons)
+
   @cartons.flat_map(((carton, across)) => List.filled(across, carton))
 }

@@ -2,9 +2,9 @@
 import ./changeover { Changeover, makes_exactly }
 import ./choice
 import ./layout { Mark }
-import ./legacy { Step }
+import ./legacy { Legacy, Setup, Step }
 import ./machine { Machine }
-import ./orders { Order }
+import ./orders { Order, side_by_side }
 import ./parking
 import ./rails { Kind, Tool, is_safe }
 import ./writer
@@ -41,7 +41,44 @@ table tools_needed(kind: Kind, strips: Int) -> Int {
   :wheel | _ => 2 * strips
 }
 
+// These are the cuts and creases that an order's rows ask for, and its strips fit on the ribbon.
+spec fn asks_for(machine: Machine, order: Order, marks: [Mark]) -> Bool {
+  strips = side_by_side(order.cartons)
+  layout.fits_on(machine.ribbon, strips)
+    and layout.are_marks_of(marks, machine.ribbon, machine.step_mm, strips)
+    and layout.is_left_to_right(marks)
+}
+
+// With this setup, the machine safely makes the order's boxes, and nothing else touches the ribbon.
+pub spec fn makes(machine: Machine, setup: Setup, order: Order) -> Bool {
+  is_safe(machine.tools, setup.positions) and any marks: List<Mark> {
+    asks_for(machine, order, marks) and makes_exactly(machine.tools, setup, marks)
+  }
+}
+
+// The files follow on from each other, and each makes its own order.
+pub spec fn carries_out(
+  run: [Changeover],
+  machine: Machine,
+  start: [Step],
+  orders: [Order],
+) -> Bool {
+  run.size == orders.size and every i in 0..run.size {
+    run[i].before == (if i == 0 { start } else { run[i - 1].after.positions })
+      and makes(machine, run[i].after, orders[i])
+  }
+}
+
+// The old decoder was given this file and its start, and found this setup.
+spec fn was_decoded(checked: Changeover) -> Bool {
+  any Legacy.decode(before, file) returned after {
+    before == checked.before and file == checked.file and after == checked.after
+  }
+}
+
 fn marks_for(machine: Machine, order: Order) -> List<Mark> {
+  claim if succeeds { asks_for(machine, order, result) }
+
   // This comes first, so that a huge count of strips is never laid out.
   for kind in Kind.all {
     needed = tools_needed(kind, order.strip_count())
@@ -72,6 +109,10 @@ fn write_and_check(tools: [Tool], start: [Step], marks: [List<Mark>]) -> List<Ch
     result.size == marks.size and is_right(result, tools, start, marks)
   }
 
+  claim if succeeds {
+    every changeover in result { was_decoded(changeover) }
+  }
+
   jobs = choice.assign(tools, start, marks)
   setups = parking.park(tools, start, jobs)
   var run = List<Changeover>(), positions = copy start
@@ -90,7 +131,10 @@ fn write_and_check(tools: [Tool], start: [Step], marks: [List<Mark>]) -> List<Ch
 // Returns the changeover into each order. Fails with a Refusal if any order can't be made.
 pub fn plan(machine: Machine, start: [Step], orders: [Order]) -> List<Changeover> {
   proved require is_safe(machine.tools, start)
-  claim if succeeds { result.size == orders.size }
+  claim if succeeds { carries_out(result, machine, start, orders) }
+  claim if succeeds {
+    every changeover in result { was_decoded(changeover) }
+  }
 
   marks = orders.map(order => marks_for(machine, order))
   write_and_check(machine.tools, start, marks) catch choice.Impossible(e) {

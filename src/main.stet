@@ -13,6 +13,14 @@ import ./plan
 import ./positions
 import ./report
 
+// Whatever is saved has been decoded, and makes the orders that it's reported to make.
+claim before save(_, machine, start, lineup, run) {
+  plan.carries_out(run, machine, start, lineup)
+    and every checked in run { plan.was_decoded(checked) }
+}
+
+claim never uses files except [io.read_text, save]
+
 // Writes a slitter's setup files for a run of orders.
 data Options {
   machine: cli.File,  // the machine's rails and tools, in JSON
@@ -68,6 +76,22 @@ fn starting_positions(options: Options, machine: Machine) -> List<Step> {
 }
 
 fn write_setups(options: Options) {
+  // A run starts from home, unless the options name another setup.
+  claim before save(_, for_machine, from, _, _) {
+    if options.from is some(file) {
+      any positions.read(read_for, text, number) returned found {
+        read_for == for_machine
+          and number == options.after
+          and found == from
+          and any io.read_text(path, _) returned contents {
+            path == file.path() and contents == text
+          }
+      }
+    } else {
+      from == for_machine.home
+    }
+  }
+
   machine = read(options.machine, text => Machine.parse(text))
   lineup = read(options.orders, text => orders.parse(text))
   start = starting_positions(options, machine)

@@ -70,7 +70,7 @@ pub spec fn carries_out(
 }
 
 // The old decoder was given this file and its start, and found this setup.
-spec fn was_decoded(checked: Changeover) -> Bool {
+pub spec fn was_decoded(checked: Changeover) -> Bool {
   any Legacy.decode(before, file) returned after {
     before == checked.before and file == checked.file and after == checked.after
   }

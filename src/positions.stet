@@ -5,7 +5,7 @@ import ./changeover { Changeover }
 import ./legacy { Step }
 import ./machine { Machine }
 import ./orders { Order }
-import ./rails
+import ./rails { Tool, is_safe }
 
 pub fn write(machine: Machine, start: [Step], orders: [Order], run: [Changeover]) -> Text {
   var writer = csv.Writer.for_people(',', line_ending: :lf)
@@ -52,26 +52,88 @@ Problem is Shown {
   }
 }
 
-// Returns the positions in the setup with this number, or else in the last one.
-pub fn read(machine: Machine, text: Str, number: Size?) -> List<Step> {
-  claim if succeeds { rails.is_safe(machine.tools, result) }
+// The setup to start from is the one with this number, or else the last one.
+spec fn is_wanted(rows: [Row], number: Size?, row: Row) -> Bool {
+  if number is some(setup) {
+    row.setup == setup
+  } else {
+    every other in rows { other.setup <= row.setup }
+  }
+}
 
-  rows = csv.decode<Row>(text, ',', csv.RecordOptions { unescape_formulas: true })
+// The wanted setup has a row for each of the tools and for no other, and its rows give these steps.
+spec fn lists_positions(rows: [Row], number: Size?, tools: [Tool], positions: [Step]) -> Bool {
+  positions.size == tools.size
+    and every i in 0..tools.size {
+      any row in rows {
+        is_wanted(rows, number, row) and row.tool == tools[i].name and row.step == positions[i]
+      }
+    }
+    and every j in 0..rows.size {
+      if is_wanted(rows, number, rows[j]) {
+        (any tool in tools { tool.name == rows[j].tool }) and every i in 0..j {
+          rows[i].setup != rows[j].setup or rows[i].tool != rows[j].tool
+        }
+      }
+    }
+}
+
+fn pick_setup(tools: [Tool], rows: [Row], number: Size?) -> List<Step> {
+  claim if succeeds {
+    lists_positions(rows, number, tools, result) and is_safe(tools, result)
+  }
+
+  // A setup that's listed in full, and is safe, is never refused.
+  claim every positions: List<Step> {
+    if tools.size > 0
+        and lists_positions(rows, number, tools, positions)
+        and is_safe(tools, positions) {
+      succeeds
+    }
+  }
+
   wanted = number else rows.map(row => row.setup).max() else fail Problem.no_such_setup
+  prove every row in rows { is_wanted(rows, number, row) == (row.setup == wanted) }
   var steps = Map<Text, Step>()
-  for row in rows {
+  for at, row in rows {
+    invariant every name, step in steps {
+      any i in 0..at {
+        rows[i].setup == wanted and rows[i].tool == name and rows[i].step == step
+      }
+    }
+
+    invariant every j in 0..at {
+      if rows[j].setup == wanted {
+        steps.get(rows[j].tool) == rows[j].step
+          and (any tool in tools { tool.name == rows[j].tool })
+          and every i in 0..j {
+            rows[i].setup != rows[j].setup or rows[i].tool != rows[j].tool
+          }
+      }
+    }
+
     if row.setup != wanted { continue }
-    if not machine.tools.any(tool => tool.name == row.tool) { fail Problem.unknown_tool(row.tool) }
+    if not tools.any(tool => tool.name == row.tool) { fail Problem.unknown_tool(row.tool) }
     if steps.has(row.tool) { fail Problem.repeated_tool(row.tool) }
     steps[row.tool] = row.step
   }
 
   if steps.is_empty() { fail Problem.no_such_setup }
-  positions =
-    machine.tools.map(tool => steps.get(tool.name) else fail Problem.missing_tool(tool.name))
-  if rails.find_misplaced(machine.tools, positions) is some(at) {
-    fail Problem.misplaced(machine.tools[at].name)
+  positions = tools.map(tool => steps.get(tool.name) else fail Problem.missing_tool(tool.name))
+  if rails.find_misplaced(tools, positions) is some(at) { fail Problem.misplaced(tools[at].name) }
+  positions
+}
+
+fn parse_rows(text: Str) -> List<Row> {
+  csv.decode<Row>(text, ',', csv.RecordOptions { unescape_formulas: true })
+}
+
+// Returns the positions in the setup with this number, or else in the last one.
+pub fn read(machine: Machine, text: Str, number: Size?) -> List<Step> {
+  claim if succeeds { is_safe(machine.tools, result) }
+  claim if succeeds {
+    lists_positions(parse_rows(text), number, machine.tools, result)
   }
 
-  positions
+  pick_setup(machine.tools, parse_rows(text), number)
 }

@@ -34,11 +34,16 @@ pub type Machine {
   pub readonly ribbon: Ribbon,
   pub readonly rail_names: List<Text>,
   pub readonly tools: List<Tool>,
-
-  // Homing leaves each tool as far to the left as it can go.
   pub readonly home: List<Step>,
 }
+  claim rails.has_one_spacing_per_rail(@tools)
+  // Homing leaves each tool as far to the left as it can go.
   claim rails.is_safe(@tools, @home)
+  claim every other: List<Step> {
+    if rails.is_safe(@tools, other) {
+      every i in 0..@tools.size { @home[i] <= other[i] }
+    }
+  }
 
 pub type Problem = too_many_steps | too_many_tools | repeated_name(Text) | no_room(rail: Text)
 
@@ -69,13 +74,35 @@ fn steps_rounded_up(position: Position, step_mm: Length) -> Step {
   Step.of(position.units.ceil_div(step_mm.units)) else fail Problem.too_many_steps
 }
 
-// Each limit is rounded to its safe side.
-fn RailEntry.tool(self, number: Size, entry: ToolEntry, step_mm: Length) -> Tool {
-  claim if succeeds {
-    result.spacing * step_mm.units >= @spacing_mm.units
-      and result.low * step_mm.units >= max(@from_mm.units, entry.from_mm?.units else 0)
-      and result.high * step_mm.units <= min(@to_mm.units, entry.to_mm?.units else @to_mm.units)
+// Each limit is rounded to its safe side, by less than a step.
+spec fn RailEntry.describes(self, tool: Tool, entry: ToolEntry, step_mm: Length) -> Bool {
+  step = step_mm.units
+  from = max(@from_mm.units, entry.from_mm?.units else 0)
+  to = min(@to_mm.units, entry.to_mm?.units else @to_mm.units)
+  tool.name == entry.name
+    and tool.kind == entry.kind
+    and @spacing_mm.units <= tool.spacing * step < @spacing_mm.units + step
+    and from <= tool.low * step < from + step
+    and to - step < tool.high * step <= to
+}
+
+// Each of the file's tools, with the number of its rail, rail by rail and from left to right.
+spec fn entries(listed: [RailEntry]) -> [(Int, ToolEntry)] {
+  last = listed.last() else return []
+  entries(listed[..listed.size - 1]) + last.tools.map(entry => (listed.size - 1, entry))
+}
+
+spec fn are_tools_of(tools: [Tool], listed: [RailEntry], step_mm: Length) -> Bool {
+  tools.size == entries(listed).size and every i in 0..tools.size {
+    (number, entry) = entries(listed)[i]
+    tools[i].rail == number
+      and number < listed.size
+      and listed[number].describes(tools[i], entry, step_mm)
   }
+}
+
+fn RailEntry.tool(self, number: Size, entry: ToolEntry, step_mm: Length) -> Tool {
+  claim if succeeds { result.rail == number and @describes(result, entry, step_mm) }
 
   Tool {
     name: entry.name,
@@ -96,13 +123,24 @@ fn check_unique(names: [Text]) {
 }
 
 pub fn Machine.parse(source: [u8]) -> Machine {
-  file = json.decode_strict<MachineFile>(source)
+  Machine.of(json.decode_strict<MachineFile>(source))
+}
+
+fn Machine.of(file: MachineFile) -> Machine {
+  claim if succeeds {
+    result.step_mm == file.step_mm
+      and result.ribbon == file.ribbon
+      and are_tools_of(result.tools, file.rails, file.step_mm)
+  }
 
   // Any place on the ribbon may be asked for, so it has to have a step.
   _ = steps_rounded_up(file.ribbon.to_mm, file.step_mm)
 
   var tools = List<Tool>()
   for number, rail in file.rails {
+    invariant are_tools_of(tools, file.rails[..number], file.step_mm)
+    invariant rails.has_one_spacing_per_rail(tools)
+
     on_rail = rail.tools.map(entry => rail.tool(number, entry, file.step_mm))
     if rails.room_when_idle(on_rail) is none { fail Problem.no_room(rail.name) }
     tools.append(on_rail)

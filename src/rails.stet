@@ -30,6 +30,13 @@ pub spec fn is_safe(tools: [Tool], positions: [Step]) -> Bool {
     }
 }
 
+// The tools of a rail all have its spacing.
+pub spec fn has_one_spacing_per_rail(tools: [Tool]) -> Bool {
+  every i in 1..tools.size {
+    if tools[i].rail == tools[i - 1].rail { tools[i].spacing == tools[i - 1].spacing }
+  }
+}
+
 pub spec fn obeys(positions: [Step], jobs: [Step?]) -> Bool {
   positions.size == jobs.size and every i in 0..jobs.size {
     if jobs[i] is some(step) { positions[i] == step }
@@ -65,22 +72,41 @@ pub spec fn is_room_for(room: Room, tools: [Tool], jobs: [Step?]) -> Bool {
     and obeys(room.rightmost, jobs)
 }
 
+pub spec fn Room.holds(self, positions: [Step]) -> Bool {
+  @leftmost.size == positions.size
+    and @rightmost.size == positions.size
+    and every i in 0..positions.size { @leftmost[i] <= positions[i] <= @rightmost[i] }
+}
+
 // A tool's job is the step where it has to work, or none if it's idle. Returns none if the tools
 // can't all do their jobs at once.
 pub fn find_room(tools: [Tool], jobs: [Step?]) -> Room? {
   require jobs.size == tools.size
   claim if result is some(room) { is_room_for(room, tools, jobs) }
+  claim every other: List<Step> {
+    if is_safe(tools, other) and obeys(other, jobs) { result is some(room) and room.holds(other) }
+  }
 
   Room { leftmost: try pack_left(tools, jobs), rightmost: try pack_right(tools, jobs) }
 }
 
 pub fn room_when_idle(tools: [Tool]) -> Room? {
+  claim if result is some(room) { is_safe(tools, room.leftmost) }
+  claim every other: List<Step> {
+    if is_safe(tools, other) { result is some(room) and room.holds(other) }
+  }
+
   find_room(tools, List.filled<Step?>(tools.size, none))
 }
 
 fn pack_left(tools: [Tool], jobs: [Step?]) -> List<Step>? {
   require jobs.size == tools.size
   claim if result is some(positions) { is_safe(tools, positions) and obeys(positions, jobs) }
+  claim every other: List<Step> {
+    if is_safe(tools, other) and obeys(other, jobs) {
+      result is some(positions) and every i in 0..tools.size { positions[i] <= other[i] }
+    }
+  }
 
   var positions = List<Step>()
   for at, tool in tools {
@@ -97,6 +123,11 @@ fn pack_left(tools: [Tool], jobs: [Step?]) -> List<Step>? {
 fn pack_right(tools: [Tool], jobs: [Step?]) -> List<Step>? {
   require jobs.size == tools.size
   claim if result is some(positions) { is_safe(tools, positions) and obeys(positions, jobs) }
+  claim every other: List<Step> {
+    if is_safe(tools, other) and obeys(other, jobs) {
+      result is some(positions) and every i in 0..tools.size { other[i] <= positions[i] }
+    }
+  }
 
   var positions = tools.map(tool => tool.high)
   for at, tool in reverse tools {

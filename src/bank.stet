@@ -2,8 +2,18 @@
 //
 // Marks are handed out from left to right. All that matters to the later ones is the last tool that
 // was used on each rail, and where it stands, so a search can remember its dead ends by that.
-import ./layout { Mark }
-import ./rails { Kind, Room, Tool }
+part proofs/bank
+
+import ./layout { Mark, is_left_to_right }
+import ./legacy { Step }
+import ./rails { Kind, Room, Tool, has_one_spacing_per_rail, is_safe }
+
+// The positions are safe, and put a tool of the right kind over each mark.
+pub spec fn covers_safely(tools: [Tool], positions: [Step], marks: [Mark]) -> Bool {
+  is_safe(tools, positions) and every mark in marks {
+    any i in 0..tools.size { tools[i].kind == mark.kind and positions[i] == mark.step }
+  }
+}
 
 // What's left of a rail: its tools from `next` up to `end`. The first can't stand left of `limit`.
 pub data Rest { next: Size, end: Size, limit: Int }
@@ -15,9 +25,49 @@ pub type Bank {
   kinds: List<Kind>,
   idle: Room,
 }
+  claim has_one_spacing_per_rail(@tools)
+  claim every positions: List<Step> {
+    if is_safe(@tools, positions) { @idle.holds(positions) }
+  }
+  // Its rails are whole, and hold every tool of its kinds.
+  claim every rest in @rails { rest.limit == 0 and is_on_one_rail(@tools, rest) }
+  claim every i in 0..@tools.size {
+    if @kinds.has(@tools[i].kind) {
+      any rest in @rails { rest.next <= i < rest.end }
+    }
+  }
+
+spec fn is_on_one_rail(tools: [Tool], rest: Rest) -> Bool {
+  rest.next <= rest.end <= tools.size
+    and every i in rest.next..rest.end { tools[i].rail == tools[rest.next].rail }
+}
+
+// These positions make the marks from `at` on, with only what's left of the rails.
+spec fn Bank.finishes(self, positions: [Step], rests: [Rest], marks: [Mark], at: Int) -> Bool {
+  0 <= at <= marks.size
+    and is_safe(@tools, positions)
+    and is_left_to_right(marks)
+    and every rest in rests {
+      is_on_one_rail(@tools, rest) and (rest.next == rest.end or rest.limit <= positions[rest.next])
+    }
+    and every i in at..marks.size {
+      any rest in rests {
+        any tool in rest.next..rest.end {
+          @tools[tool].kind == marks[i].kind and positions[tool] == marks[i].step
+        }
+      }
+    }
+}
+
+spec fn Bank.is_dead_end(self, rests: [Rest], marks: [Mark], at: Int) -> Bool {
+  every positions: List<Step> { not @finishes(positions, rests, marks, at) }
+}
 
 // Knives and wheels are separate banks, unless some rail carries both.
 pub fn split(tools: [Tool]) -> List<Bank> {
+  proved require has_one_spacing_per_rail(tools)
+  claim every each_bank in result { each_bank.tools == tools }
+
   is_mixed = any i in 1..tools.size {
     tools[i].rail == tools[i - 1].rail and tools[i].kind != tools[i - 1].kind
   }
@@ -26,10 +76,31 @@ pub fn split(tools: [Tool]) -> List<Bank> {
 }
 
 fn Bank.new(tools: [Tool], kinds: [Kind]) -> Bank {
+  proved require has_one_spacing_per_rail(tools)
+  proved require (every kind: Kind { kinds.has(kind) }) or every i in 1..tools.size {
+    if tools[i].rail == tools[i - 1].rail { tools[i].kind == tools[i - 1].kind }
+  }
+
+  claim result.tools == tools
+
   var whole_rails = List<Rest>(), next: Size = 0
-  for on_rail in tools.chunks_by(tool => tool.rail) {
-    end = next + on_rail.size
-    if kinds.has(on_rail[0].kind) { whole_rails.push(Rest { next, end, limit: 0 }) }
+  for at, tool in tools {
+    invariant next <= at and (at < tools.size or next == at)
+    invariant every i in next..min(at + 1, tools.size) { tools[i].rail == tools[next].rail }
+    invariant every i in next..min(at + 1, tools.size) {
+      kinds.has(tools[i].kind) == kinds.has(tools[next].kind)
+    }
+
+    invariant every rest in whole_rails { rest.limit == 0 and is_on_one_rail(tools, rest) }
+    invariant every i in 0..next {
+      if kinds.has(tools[i].kind) {
+        any rest in whole_rails { rest.next <= i < rest.end }
+      }
+    }
+
+    end = at + 1
+    if end < tools.size and tools[end].rail == tool.rail { continue }
+    if kinds.has(tool.kind) { whole_rails.push(Rest { next, end, limit: 0 }) }
     next = end
   }
 
@@ -39,6 +110,12 @@ fn Bank.new(tools: [Tool], kinds: [Kind]) -> Bank {
 
 // Returns the marks that this bank has to make.
 pub fn Bank.share_of(self, marks: [Mark]) -> List<Mark> {
+  claim every positions: List<Step> {
+    if is_left_to_right(marks) and covers_safely(@tools, positions, marks) {
+      @finishes(positions, @rails, result, 0)
+    }
+  }
+
   marks.filter(mark => @kinds.has(mark.kind))
 }
 
@@ -51,6 +128,9 @@ pub fn Bank.can_take(self, rest: Rest, tool: Size, mark: Mark) -> Bool {
 
 // Returns what's left of the rails once this tool is on the mark.
 pub fn Bank.after_taking(self, rests: [Rest], tool: Size, mark: Mark) -> List<Rest> {
+  require tool < @tools.size
+  claim result == left_after(@tools, rests, tool, mark)
+
   rests.map(rest => {
     if not (rest.next <= tool < rest.end) { return rest }
 
@@ -72,16 +152,36 @@ pub type Search { marks: List<Mark>, known: Map<(Size, List<Rest>), Bool>, max_k
 
 pub fn Search.new(marks: [Mark]) -> Search { Search { marks, known: Map() } }
 
+// The search hasn't been cut short, and each dead end that it remembers is a real one.
+spec fn Search.is_exact(self, bank: Bank) -> Bool {
+  @max_known is none
+    and every state, answer in @known { answer or bank.is_dead_end(state.1, @marks, state.0) }
+}
+
 // After this many more states, `can_finish` says no to any that it doesn't know. A yes is still
 // right, and from a state that got one, some next tool always leads to another.
 pub fn Search.limit_effort(edit self, states: Size) { @max_known = @known.size + states }
 
 // Whether what's left of the rails can make all of the marks from `at` on.
 pub fn Search.can_finish(edit self, bank: Bank, at: Size, rests: List<Rest>) -> Bool {
+  claim @marks == old @marks
+  claim if (old self).is_exact(bank) {
+    @is_exact(bank) and (result or bank.is_dead_end(rests, @marks, at))
+  }
+
   if at == @marks.size { return true }
   if @known.get((at, rests)) is some(answer) { return answer }
   if @max_known is some(limit) and @known.size >= limit { return false }
-  if not bank.has_enough_tools(rests, @marks[at..]) { return false }
+  if not bank.has_enough_tools(rests, @marks[at..]) {
+    prove every positions: List<Step> { not bank.finishes(positions, rests, @marks, at) } by {
+      if bank.finishes(positions, rests, @marks, at) {
+        enough_tools(bank, positions, rests, @marks, at, :knife)
+        enough_tools(bank, positions, rests, @marks, at, :wheel)
+      }
+    }
+
+    return false
+  }
 
   answer = @try_each_tool(bank, at, rests)
   @known[(at, rests)] = answer
@@ -89,9 +189,39 @@ pub fn Search.can_finish(edit self, bank: Bank, at: Size, rests: List<Rest>) -> 
 }
 
 fn Search.try_each_tool(edit self, bank: Bank, at: Size, rests: List<Rest>) -> Bool {
+  claim @marks == old @marks
+  claim if (old self).is_exact(bank) {
+    @is_exact(bank) and (result or bank.is_dead_end(rests, @marks, at))
+  }
+
+  spec was_exact = @is_exact(bank)
   mark = @marks[at]
-  for rest in rests {
+  for done, rest in rests {
+    invariant @marks == old @marks
+    invariant if was_exact {
+      @is_exact(bank) and every i in 0..done {
+        bank.rules_out(rests, @marks, at, rests[i].next, rests[i].end)
+      }
+    }
+
     for tool in rest.next..rest.end {
+      invariant @marks == old @marks
+      invariant if was_exact {
+        @is_exact(bank) and bank.rules_out(rests, @marks, at, rest.next, tool)
+      }
+
+      prove every positions: List<Step> {
+        if bank.finishes(positions, rests, @marks, at)
+            and bank.tools[tool].kind == mark.kind
+            and positions[tool] == mark.step {
+          bank.can_take(rest, tool, mark)
+            and bank.finishes(positions, left_after(bank.tools, rests, tool, mark), @marks, at + 1)
+        }
+      } by {
+        keeps_its_spacing(bank.tools, positions, rest, rest.next, tool)
+        still_finishes(bank, positions, rests, @marks, at, tool)
+      }
+
       if not bank.can_take(rest, tool, mark) { continue }
       if @can_finish(bank, at + 1, bank.after_taking(rests, tool, mark)) { return true }
     }
@@ -104,7 +234,19 @@ fn Search.try_each_tool(edit self, bank: Bank, at: Size, rests: List<Rest>) -> B
 // can make them all. Going from the right means that a clash is met at the top of a search, and not
 // once for every way to make the marks that lead up to it.
 pub fn Search.find_impossible(edit self, bank: Bank) -> Mark? {
+  claim if (old self).is_exact(bank) and result is not none {
+    bank.is_dead_end(bank.rails, old @marks, 0)
+  }
+
   for at in reverse 0..@marks.size {
+    invariant @marks == old @marks and if (old self).is_exact(bank) { @is_exact(bank) }
+
+    prove every positions: List<Step> {
+      if bank.finishes(positions, bank.rails, @marks, 0) {
+        bank.finishes(positions, bank.rails, @marks, at)
+      }
+    }
+
     if not @can_finish(bank, at, bank.rails) { return @marks[at] }
   }
 

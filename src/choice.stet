@@ -4,9 +4,9 @@
 // now wins if it saves travel later. Its plans move an idle tool only when it's pushed, which is
 // the least travel that a choice of tools allows.
 import ./bank { Bank, Rest, Search }
-import ./layout { Mark }
+import ./layout { Mark, is_left_to_right }
 import ./legacy { Step }
-import ./rails { Tool }
+import ./rails { Tool, has_one_spacing_per_rail }
 
 // How many plans are kept after each mark, and after each order.
 const drafts_kept = 256
@@ -20,6 +20,13 @@ const usual_effort = 500_000
 pub type Jobs = List<Step?>
 
 pub data Impossible { order: Size, mark: Mark }
+
+// No safe positions put the tools over this order's marks.
+pub spec fn is_impossible(tools: [Tool], orders: [List<Mark>], order: Size) -> Bool {
+  order < orders.size and every positions: List<Step> {
+    not (is_left_to_right(orders[order]) and bank.covers_safely(tools, positions, orders[order]))
+  }
+}
 
 // The tool for each of an order's marks, and which of the plans so far it continues.
 data Choice { parent: Size, tools: List<Size> }
@@ -139,6 +146,8 @@ fn assign_bank(
   effort: Size,
   edit jobs: List<Jobs>,
 ) {
+  claim if fails Impossible(e) { is_impossible(bank.tools, orders, e.order) }
+
   var plans: List<Plan> = [Plan { positions: start, travel: 0 }], history = List<List<Choice>>()
   for order, all_marks in orders {
     marks = bank.share_of(all_marks)
@@ -167,6 +176,9 @@ pub fn assign(
   orders: [List<Mark>],
   effort: Size = usual_effort,
 ) -> List<Jobs> {
+  proved require has_one_spacing_per_rail(tools)
+  claim if fails Impossible(e) { is_impossible(tools, orders, e.order) }
+
   var jobs = List.filled<Jobs>(orders.size, List.filled(tools.size, none))
   for each_bank in bank.split(tools) { assign_bank(each_bank, start, orders, effort, edit jobs) }
   jobs

@@ -104,7 +104,7 @@ spec fn is_right(run: [Changeover], tools: [Tool], start: [Step], marks: [List<M
 }
 
 fn write_and_check(tools: [Tool], start: [Step], marks: [List<Mark>]) -> List<Changeover> {
-  proved require is_safe(tools, start)
+  proved require is_safe(tools, start), rails.has_one_spacing_per_rail(tools)
   claim if succeeds {
     result.size == marks.size and is_right(result, tools, start, marks)
   }

@@ -183,3 +183,20 @@ proof fn neighbors_are_apart(
   rounding_keeps_order(left + flap, right - flap, step_mm)
   rounding_keeps_order(right - flap, right, step_mm)
 }
+
+// Every third mark is a cut, and the rest are creases.
+pub proof fn kinds_alternate(
+  found: [Mark],
+  ribbon: Ribbon,
+  step_mm: Length,
+  strips: [Carton],
+  at: Int,
+) {
+  require are_marks_of(found, ribbon, step_mm, strips), 0 <= at < found.size
+  claim (found[at].kind is :knife) == (at % 3 == 0)
+
+  strip = (at - 1) / 3
+  if at > 0 {
+    prove marks_strip(found, strip, strips[strip], edge(ribbon, strips, strip), step_mm)
+  }
+}

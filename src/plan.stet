@@ -1,4 +1,6 @@
 // Takes a run of orders all the way to its checked setup files.
+part proofs/plan
+
 import ./changeover { Changeover, makes_exactly }
 import ./choice
 import ./layout { Mark }
@@ -56,6 +58,14 @@ pub spec fn makes(machine: Machine, setup: Setup, order: Order) -> Bool {
   }
 }
 
+spec fn cannot_make(machine: Machine, order: Order) -> Bool {
+  every setup: Setup { not makes(machine, setup, order) }
+}
+
+spec fn Refusal.is_about(self, order: Order) -> Bool {
+  @order == order.name and @line == order.line
+}
+
 // The files follow on from each other, and each makes its own order.
 pub spec fn carries_out(
   run: [Changeover],
@@ -78,11 +88,22 @@ pub spec fn was_decoded(checked: Changeover) -> Bool {
 
 fn marks_for(machine: Machine, order: Order) -> List<Mark> {
   claim if succeeds { asks_for(machine, order, result) }
+  claim if fails Refusal(e) { e.is_about(order) and cannot_make(machine, order) }
 
   // This comes first, so that a huge count of strips is never laid out.
   for kind in Kind.all {
     needed = tools_needed(kind, order.strip_count())
     fitted = machine.tools.count(tool => tool.kind == kind)
+    prove every setup: Setup {
+      every marks: List<Mark> {
+        if asks_for(machine, order, marks) and makes_exactly(machine.tools, setup, marks) {
+          needed <= fitted
+        }
+      }
+    } by {
+      each_mark_needs_a_tool(machine, order, setup, marks, kind)
+    }
+
     if needed > fitted { fail refusal(order, :too_few(kind, needed, fitted)) }
   }
 
@@ -113,6 +134,8 @@ fn write_and_check(tools: [Tool], start: [Step], marks: [List<Mark>]) -> List<Ch
     every changeover in result { was_decoded(changeover) }
   }
 
+  claim if fails choice.Impossible(e) { choice.is_impossible(tools, marks, e.order) }
+
   jobs = choice.assign(tools, start, marks)
   setups = parking.park(tools, start, jobs)
   var run = List<Changeover>(), positions = copy start
@@ -134,6 +157,11 @@ pub fn plan(machine: Machine, start: [Step], orders: [Order]) -> List<Changeover
   claim if succeeds { carries_out(result, machine, start, orders) }
   claim if succeeds {
     every changeover in result { was_decoded(changeover) }
+  }
+
+  // An order is only refused if no setup at all would make it.
+  claim if fails Refusal(e) {
+    any order in orders { e.is_about(order) and cannot_make(machine, order) }
   }
 
   marks = orders.map(order => marks_for(machine, order))

@@ -1,5 +1,8 @@
 import random
-import ./helpers { Run, crease, cut, distances, least_travel, rail, small_run }
+import ./helpers {
+  Run, ToolCount, crease, cut, distances, least_travel, least_travel_by_choices, planted_run, rail,
+  small_run,
+}
 
 // Also checks that the jobs are the orders' marks.
 fn travel_when_pushed(run: Run, effort: Size = usual_effort) -> Int {
@@ -36,12 +39,36 @@ test "an impossible order is named" {
   ) fails Impossible { order: 1, mark: Mark { kind: :wheel, step: 30 } }
 }
 
-test "on small machines, no plan has less travel" {
+test "on up to five tools with ten places each, four orders get the least travel" {
   var rng = random.new(2)
   for _ in 0..150 {
     run = small_run(edit rng, 4)
-    expect travel_when_pushed(run) == least_travel(run)
+    least = least_travel(run)
+    expect travel_when_pushed(run) == least
+    expect least_travel_by_choices(run) == least  // So the next test can rely on this model.
   }
+}
+
+// The search keeps only its best few plans, so on longer rails it can miss the least travel even
+// with four tools. The limits are what it does today, so lower them if it improves.
+test "on 4 to 10 tools, six orders seldom get more than the least travel" {
+  set_time_limit(120s)
+  var rng = random.new(6), missed = 0, total = 0, total_least = 0, worst_percent = 0
+  for number in 0..210 {
+    run = planted_run(edit rng, 4 + number % 7, 6)
+    (travel, least) = (travel_when_pushed(run), least_travel_by_choices(run))
+    expect travel >= least
+    if travel > least {
+      missed += 1
+      worst_percent = max(worst_percent, (100 * (travel - least)).ceil_div(least))
+    }
+
+    total += travel
+    total_least += least
+  }
+
+  expect missed <= 10 and worst_percent <= 7
+  expect total_least == 668_960 and total <= 670_220
 }
 
 // The two lone wheels stand on the first marks, so the cheap drafts all use them there. But the
@@ -62,4 +89,10 @@ test "running out of effort can cost travel, but never an order" {
   }
 
   expect worse > 0
+}
+
+test "a large machine's orders get their tools, with any effort" (seed: u32, count: ToolCount) {
+  var rng = random.new(seed)
+  run = planted_run(edit rng, count, 3)
+  _ = travel_when_pushed(run, effort: rng.below(50))
 }

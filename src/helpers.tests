@@ -124,3 +124,116 @@ pub fn least_travel(run: Run) -> Int {
 
   best.map(entry => entry.1).min() else panic("each order is possible")
 }
+
+pub type ToolCount = Int where 1 <= it <= 24
+
+// Returns a safe place for each of one rail's tools, from 0 to `high`.
+fn spread(edit rng: random.Rng, count: Size, spacing: Int, high: Step) -> List<Step> {
+  slack = high - (count - 1) * spacing
+  offsets = List.filled_by(count, _ => rng.below(slack + 1)).sorted()
+  List.filled_by<Step>(count, at => offsets[at] + at * spacing)
+}
+
+// Returns a machine with this many tools, on up to four rails of 1,000 steps, with orders that it's
+// known to be able to make: each is read off a safe arrangement. Some tools can reach no farther
+// than they have to.
+pub fn planted_run(edit rng: random.Rng, tool_count: Size, order_count: Size) -> Run {
+  rail_count = 1 + rng.below(min(4, tool_count))
+  is_mixed = rng.below(2) == 0
+  var tools = List<Tool>(), arrangements = List.filled(order_count + 1, List<Step>())
+  for number in 0..rail_count {
+    count = (tool_count + number) / rail_count
+    var pattern = ""
+    for _ in 0..count {
+      pattern.add(if (is_mixed and rng.below(2) == 0) != (number == 0) { "K" } else { "W" })
+    }
+
+    spacing = 1 + rng.below(1000 / count)
+    tools.append(rail(number, pattern, spacing, 1000))
+    for edit positions in arrangements { positions.append(spread(edit rng, count, spacing, 1000)) }
+  }
+
+  for at, edit tool in tools {
+    visited = arrangements.map(positions => positions[at]).sorted()
+    if rng.below(6) == 0 { tool.low = visited[0] }
+    if rng.below(6) == 0 { tool.high = visited[order_count] }
+  }
+
+  orders = arrangements[1..].map(positions => {
+    var marks = List<Mark>()
+    idle_in_four = rng.below(4)
+    for at, step in positions {
+      if rng.below(4) < idle_in_four or marks.any(mark => mark.step == step) { continue }
+      marks.push(Mark { kind: tools[at].kind, step })
+    }
+
+    marks.sorted_by(mark => mark.step)
+  })
+
+  Run { tools, start: arrangements[0], orders }
+}
+
+// Returns where the tools end up if the chosen ones go to their marks, and shove the others aside.
+// That may not be safe.
+fn shoved(tools: [Tool], from: [Step], chosen: [Size], marks: [Mark]) -> List<Step>? {
+  var positions = from.map(step => Int(step))
+  for at, tool in chosen { positions[tool] = marks[at].step }
+  for at in 1..tools.size {
+    if tools[at].rail != tools[at - 1].rail or chosen.has(at) { continue }
+    positions[at] = max(positions[at], positions[at - 1] + tools[at].spacing)
+  }
+
+  for at in reverse 1..tools.size {
+    if tools[at].rail != tools[at - 1].rail or chosen.has(at - 1) { continue }
+    positions[at - 1] = min(positions[at - 1], positions[at] - tools[at].spacing)
+  }
+
+  steps = positions.filter_map(position => Step.of(position))
+  if steps.size == tools.size and model_is_safe(tools, steps) { steps } else { none }
+}
+
+// Returns every way to give each mark a tool of its kind, without two tools of a rail crossing.
+fn all_choices(tools: [Tool], marks: [Mark]) -> List<List<Size>> {
+  var choices: List<List<Size>> = [[]]
+  for mark in marks {
+    var longer = List<List<Size>>()
+    for chosen in choices {
+      for at, tool in tools {
+        crosses = chosen.any(other => other >= at and tools[other].rail == tool.rail)
+        if tool.kind == mark.kind and not crosses { longer.push(chosen + [at]) }
+      }
+    }
+
+    choices = longer
+  }
+
+  choices
+}
+
+// Returns the least total travel of a run, by trying every choice of tools for every order. It
+// takes for granted that a tool gains nothing by moving before it has to, so it can go to larger
+// machines than `least_travel` can.
+pub fn least_travel_by_choices(run: Run) -> Int {
+  var best: List<(List<Step>, Int)> = [(run.start, 0)]
+  for marks in run.orders {
+    var reached = List<(List<Step>, Int)>()
+    for chosen in all_choices(run.tools, marks) {
+      for (before, travel) in best {
+        positions = shoved(run.tools, before, chosen, marks) else break
+        reached.push((positions, travel + distances(before, positions).sum()))
+      }
+    }
+
+    // There's no need for an arrangement that's as cheap to get to by way of another.
+    best.clear()
+    for (positions, travel) in reached.sorted_by(entry => entry.1) {
+      if best.any(((other, less)) => less + distances(other, positions).sum() <= travel) {
+        continue
+      }
+
+      best.push((positions, travel))
+    }
+  }
+
+  best[0].1
+}

@@ -1,9 +1,9 @@
 import random
 import ./changeover { Fault }
-import ./helpers { model_is_safe }
+import ./helpers { Run, ToolCount, distances, least_travel_by_choices, model_is_safe, planted_run }
 import ./legacy { Legacy, Setup }
 import ./machine { Length }
-import ./orders { Carton }
+import ./orders { Across, Carton }
 
 const example: [u8] = embed "../examples/machine.json"
 
@@ -69,4 +69,43 @@ test "after hundreds of orders, the tools are still on the nearest steps" {
       }
     }
   }
+}
+
+// It's proved that such orders aren't refused, but not that their files are written and pass.
+test "orders that are known to be possible get their files" (seed: u32, count: ToolCount) {
+  var rng = random.new(seed)
+  run = planted_run(edit rng, count, 3)
+  expect write_and_check(run.tools, run.start, run.orders).size == 3
+}
+
+// Returns an order for one or two sizes of box, of up to four strips in all.
+fn mixed_order(edit rng: random.Rng) -> Order {
+  var cartons = List<(Carton, Across)>()
+  for _ in 0..=rng.below(2) {
+    (width, height) = (Length(150 + rng.below(150)), Length(120 + rng.below(180)))
+    cartons.push((Carton { length: 2000, width, height }, 1 + rng.below(2)))
+  }
+
+  Order { name: "A", line: 2, cartons }
+}
+
+// The limits are what the planner does today, in steps, so lower them if it improves.
+test "a long run on the example's machine needs no more travel than it used to" {
+  set_time_limit(120s)
+  machine = Machine.parse(example)
+  var rng = random.new(7), lineup = List<Order>()
+  for _ in 0..200 { lineup.push(mixed_order(edit rng)) }
+  run = plan(machine, machine.home, lineup)
+  expect run.sum(change => change.travel().total) <= 1_014_675
+  expect run.sum(change => change.travel().longest) <= 219_990
+
+  // The seven knives have a rail to themselves, so every choice of them can be tried.
+  knives = Run {
+    tools: machine.tools[..7],
+    start: machine.home[..7],
+    orders: lineup.map(order => marks_for(machine, order).filter(mark => mark.kind is :knife)),
+  }
+
+  knife_moves = run.flat_map(change => distances(change.before[..7], change.after.positions[..7]))
+  expect least_travel_by_choices(knives) == 506_180 and knife_moves.sum() <= 506_740
 }

@@ -1,6 +1,6 @@
 import random
 import ./choice
-import ./helpers { distances, least_travel, model_is_safe, rail, small_run }
+import ./helpers { ToolCount, distances, least_travel, model_is_safe, planted_run, rail, small_run }
 
 fn parked(start: [Step], jobs: [Jobs]) -> List<List<Step>> {
   park(rail(0, "KKK", 10, 200), start, jobs).map(setup => setup.positions)
@@ -49,4 +49,23 @@ test "parking adds no travel, and makes no changeover longer" {
   }
 
   expect shortened > 0
+}
+
+test "on a large machine too, parking costs nothing" (seed: u32, count: ToolCount) {
+  var rng = random.new(seed)
+  run = planted_run(edit rng, count, 5)
+  jobs = choice.assign(run.tools, run.start, run.orders)
+  var positions = copy run.start, if_pushed = copy run.start, extra_travel = 0
+  for order, setup in park(run.tools, run.start, jobs) {
+    next_if_pushed = pushed(run.tools, if_pushed, jobs[order])
+    moves = distances(positions, setup.positions)
+    moves_if_pushed = distances(if_pushed, next_if_pushed)
+    expect (moves.max() else 0) <= (moves_if_pushed.max() else 0)
+
+    extra_travel += moves.sum() - moves_if_pushed.sum()
+    positions = setup.positions
+    if_pushed = next_if_pushed
+  }
+
+  expect extra_travel == 0
 }

@@ -85,6 +85,8 @@ fn positions_checksum(positions: [Step]) -> u32 {
 }
 
 fn packed_bits(bits: [Bool]) -> List<u8> {
+  claim result.size == bits.size.ceil_div(8)
+
   var bytes = List.filled(bits.size.ceil_div(8), u8(0))
   for at, is_set in bits {
     if is_set { bytes[at / 8] |= u8(1 << (at % 8)) }
@@ -93,9 +95,22 @@ fn packed_bits(bits: [Bool]) -> List<u8> {
   bytes
 }
 
+// The file has these moves from this place on, in this order.
+spec fn has_moves_at(file: [u8], at: Int, moves: [Move]) -> Bool {
+  0 <= at and at + 6 * moves.size <= file.size and every i in 0..moves.size {
+    file.le16(at + 6 * i) == moves[i].tool
+      and file.le32(at + 6 * i + 2) == u32.wrap(moves[i].distance)
+  }
+}
+
 // Returns the file that takes the tools from one set of positions to the next setup.
 pub fn encode(before: [Step], after: Setup) -> List<u8> {
   require before.size <= max_tools, after.positions.size == before.size
+
+  // The decoder only finds where the tools end up, so it wouldn't notice moves in an unsafe order.
+  spec count_at = 10 + before.size.ceil_div(8)
+  claim result.le16(count_at) == list_moves(before, after.positions).size
+  claim has_moves_at(result, count_at + 2, list_moves(before, after.positions))
 
   var file = copy "SLT1".bytes
   file.put_le16(u16(before.size))
@@ -104,7 +119,10 @@ pub fn encode(before: [Step], after: Setup) -> List<u8> {
 
   moves = list_moves(before, after.positions)
   file.put_le16(u16(moves.size))
-  for move in moves {
+  for done, move in moves {
+    invariant file.size == count_at + 2 + 6 * done and file.le16(count_at) == moves.size
+    invariant has_moves_at(file, count_at + 2, moves[..done])
+
     file.put_le16(u16(move.tool))
     file.put_le32(u32.wrap(move.distance))  // A negative distance is in two's complement.
   }

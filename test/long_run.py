@@ -1,5 +1,5 @@
 #!/usr/bin/env python3
-"""Runs the built program on a long run and on a crowded machine.
+"""Runs the built program on a long run, a crowded machine and the largest machine.
 
 The files are checked here from legacy/slit.h's description alone, in exact fractions, and one move
 at a time.
@@ -20,13 +20,15 @@ RAIL_END = 2800
 
 class Machine:
     def __init__(self, step, spacing, patterns):
-        self.step, self.spacing = Fraction(step), spacing
+        self.step, self.spacing = Fraction(step), Fraction(spacing)
         self.tools = [(rail, kind) for rail, pattern in enumerate(patterns) for kind in pattern]
-        gap = -(-spacing // self.step)
+        gap = -(-self.spacing // self.step)
         self.positions = [at * gap for pattern in patterns for at in range(len(pattern))]
+        self.lowered = 0
         rails = [
             {
-                "name": f"rail{rail}", "from_mm": 0, "to_mm": RAIL_END, "spacing_mm": spacing,
+                "name": f"rail{rail}", "from_mm": 0, "to_mm": RAIL_END,
+                "spacing_mm": float(spacing),
                 "tools": [
                     {"name": f"{kind}{rail}-{at}", "kind": "knife" if kind == "K" else "wheel"}
                     for at, kind in enumerate(pattern)
@@ -34,6 +36,7 @@ class Machine:
             }
             for rail, pattern in enumerate(patterns)
         ]
+        self.names = [tool["name"] for rail in rails for tool in rail["tools"]]
         ribbon = {"from_mm": CENTER - 1250, "to_mm": CENTER + 1250}
         description = {"step_mm": float(step), "ribbon": ribbon, "rails": rails}
         Path("machine.json").write_text(json.dumps(description))
@@ -53,7 +56,7 @@ class Machine:
         assert file[:10] == b"SLT1" + struct.pack("<HI", count, start)
         assert file[-4:] == struct.pack("<I", zlib.crc32(file[:-4]))
         moves_at = 10 + (count + 7) // 8
-        lowered = int.from_bytes(file[10:moves_at], "little")
+        self.lowered = int.from_bytes(file[10:moves_at], "little")
         moves = list(struct.iter_unpack("<Hi", file[moves_at + 2:-4]))
         assert file[moves_at:moves_at + 2] == struct.pack("<H", len(moves))
         for tool, distance in moves:
@@ -61,9 +64,19 @@ class Machine:
 
         working = [
             (self.positions[at] * self.step, kind)
-            for at, (_, kind) in enumerate(self.tools) if lowered >> at & 1
+            for at, (_, kind) in enumerate(self.tools) if self.lowered >> at & 1
         ]
         return [abs(distance) * self.step for _, distance in moves], sorted(working)
+
+    def check_listed(self, rows, setup, order):
+        """Checks that the next rows of positions.csv say where the tools now are."""
+        for at, (rail, kind) in enumerate(self.tools):
+            row = next(rows)
+            state = {"K": "cut", "W": "crease"}[kind] if setup and self.lowered >> at & 1 else "parked"
+            assert (row["setup"], row["order"], row["state"]) == (str(setup), order, state)
+            assert (row["rail"], row["tool"]) == (f"rail{rail}", self.names[at])
+            assert int(row["step"]) == self.positions[at]
+            assert Fraction(row["position_mm"]) == self.positions[at] * self.step
 
 
 def wanted_marks(order):
@@ -80,19 +93,26 @@ def wanted_marks(order):
 
 
 def check_run(machine, orders, folder, *options):
+    """Returns the run's total travel, in millimeters."""
     rows = [
         f"order{number},{across},900,{width},{height}\n"
         for number, order in enumerate(orders) for across, width, height in order
     ]
     Path("orders.csv").write_text("order,across,length_mm,width_mm,height_mm\n" + "".join(rows))
     command = [os.environ["PROGRAM"], "machine.json", "orders.csv", "--out", folder, *options]
-    subprocess.run(command, check=True, stdout=subprocess.DEVNULL, timeout=120)
+    printed = subprocess.check_output(command, text=True, timeout=120).splitlines()
 
     files = sorted(Path(folder).glob("*.slt"))
     report = list(csv.DictReader(Path(folder, "travel.csv").read_text().splitlines()))
     assert len(files) == len(report) == len(orders)
-    for order, file, row in zip(orders, files, report):
+    assert [line.split() for line in printed[1:-1]] == [list(row.values()) for row in report]
+
+    listed = csv.DictReader(Path(folder, "positions.csv").read_text().splitlines())
+    machine.check_listed(listed, 0, "")
+    total = 0
+    for number, (order, file, row) in enumerate(zip(orders, files, report)):
         distances, working = machine.load(file.read_bytes())
+        machine.check_listed(listed, number + 1, f"order{number}")
         wanted = wanted_marks(order)
         assert [kind for _, kind in working] == [kind for _, kind in wanted]
         for (place, _), (exact, _) in zip(working, wanted):
@@ -101,6 +121,13 @@ def check_run(machine, orders, folder, *options):
         assert row["file"] == file.name and int(row["tools_moved"]) == len(distances)
         assert Fraction(row["travel_mm"]) == sum(distances)
         assert Fraction(row["longest_move_mm"]) == max(distances, default=0)
+        assert row["order"] == f"order{number}"
+        total += sum(distances)
+
+    assert next(listed, None) is None
+    label, printed_total = printed[-1].split()
+    assert label == "total" and Fraction(printed_total) == total
+    return total
 
 
 def random_orders(count):
@@ -117,8 +144,12 @@ random.seed(1)
 
 # Its step is 1/32 in, so almost no metric size is a whole number of steps.
 inch_machine = Machine("0.79375", 110, ["K" * 7, "W" * 6, "W" * 6])
-check_run(inch_machine, random_orders(10_000), "first")
+travel = check_run(inch_machine, random_orders(10_000), "first")
+assert travel <= 3_768_673, float(travel)  # This is what it needs today, so lower it if that falls.
 check_run(inch_machine, random_orders(100), "second", "--from", "first/positions.csv")
 
 # This order once took gigabytes to plan.
 check_run(Machine("0.1", 110, ["KWW" * 4 + "K"] * 6), [[(18, "63", "63")]], "crowded")
+
+# A setup file can't hold more tools than this.
+check_run(Machine("0.01", "0.01", ["KWW" * 21_845]), [[(1, "200", "200")]], "largest")

@@ -54,3 +54,29 @@ test "millimeters have as many places as a step" {
   expect Machine.parse(small.replace("0.3", "0.79375")).in_mm(3) == "2.38125"
   expect Machine.parse(small.replace("0.3", "10")).in_mm(10) == "100"
 }
+
+type Distance = Int where 0 <= it <= 1_000_000
+
+test "a distance is written exactly" (step_mm: Length, steps: Distance) {
+  machine = Machine.of(MachineFile { step_mm, ribbon: Ribbon { from_mm: 0, to_mm: 1 }, rails: [] })
+  (whole, places) = machine.in_mm(steps).cut('.')
+  expect "{whole}{(places else "").pad_end(6, '0')}".to_int() == steps * step_mm.units
+}
+
+test "one tool more than a file can hold is refused" {
+  count = each(max_tools, max_tools + 1)
+  tools = List.filled_by(count, at => ToolEntry {
+    name: "K{at}",
+    kind: :knife,
+    from_mm: none,
+    to_mm: none,
+  })
+
+  rail = RailEntry { name: "top", from_mm: 0, to_mm: 100_000, spacing_mm: 1, tools }
+  file = MachineFile { step_mm: 1, ribbon: Ribbon { from_mm: 0, to_mm: 1 }, rails: [rail] }
+  if count == max_tools {
+    expect Machine.of(file).tools.size == max_tools
+  } else {
+    expect Machine.of(file) fails Problem.too_many_tools
+  }
+}

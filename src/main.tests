@@ -149,3 +149,16 @@ test "a start that can't be used is refused" with scenarios {
       == CommandResult { exit_code: 2, stderr: "slitter: start: \"W1\" has no position\n" }
   })
 }
+
+test "a start that isn't in the file is refused, and no other is used" with scenarios {
+  with_tool(() => {
+    expect run_command("machine orders -o first").exit_code == 0
+    expect run_command("machine orders -o out --from first/positions.csv --after 3")
+      == CommandResult {
+        exit_code: 2,
+        stderr: "slitter: first/positions.csv: the setup to start from isn't there\n",
+      }
+
+    expect read_file_bytes("out/0001.slt") is none
+  })
+}

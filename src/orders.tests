@@ -41,3 +41,33 @@ test "a wrong cell is reported with its line and column" {
 
   expect false
 }
+
+type Job = wine | fruit | books  // With only three, rows often name the same one.
+
+// The proofs start from what `parse` returns, so they wouldn't notice a row that it lost or moved.
+test "each row lands in its own order, in the sheet's sequence" (
+  rows: List<(Job, Across, Carton)>,
+) {
+  var text = Text(header)
+  for (job, across, carton) in rows {
+    text.add("{job.name},{across},{carton.length},{carton.width},{carton.height}\n")
+  }
+
+  starts = List.filled_by(rows.size, at => at).filter(at => at == 0 or rows[at].0 != rows[at - 1].0)
+  if rows.is_empty() {
+    expect parse(text) fails Problem.no_orders
+  } else if starts.first_where(at => rows[..at].any(row => row.0 == rows[at].0)) is some(again) {
+    _ = parse(text) catch Problem(e) {
+      expect e == :split_order(rows[again].0.name, again + 2)
+      return
+    }
+
+    expect false
+  } else {
+    expect parse(text) == starts.map(at => Order {
+      name: rows[at].0.name,
+      line: at + 2,
+      cartons: rows.filter(row => row.0 == rows[at].0).map(row => (row.2, row.1)),
+    })
+  }
+}

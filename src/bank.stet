@@ -29,7 +29,7 @@ pub type Bank {
   claim every positions: List<Step> {
     if is_safe(@tools, positions) { @idle.holds(positions) }
   }
-  // Its rails are whole, and hold every tool of its kinds.
+  // Nothing on its rails is used yet, and they hold every tool of its kinds.
   claim every rest in @rails { rest.limit == 0 and is_on_one_rail(@tools, rest) }
   claim every i in 0..@tools.size {
     if @kinds.has(@tools[i].kind) {
@@ -91,7 +91,6 @@ fn Bank.new(tools: [Tool], kinds: [Kind]) -> Bank {
       kinds.has(tools[i].kind) == kinds.has(tools[next].kind)
     }
 
-    invariant every rest in whole_rails { rest.limit == 0 and is_on_one_rail(tools, rest) }
     invariant every i in 0..next {
       if kinds.has(tools[i].kind) {
         any rest in whole_rails { rest.next <= i < rest.end }
@@ -197,7 +196,6 @@ fn Search.try_each_tool(edit self, bank: Bank, at: Size, rests: List<Rest>) -> B
   spec was_exact = @is_exact(bank)
   mark = @marks[at]
   for done, rest in rests {
-    invariant @marks == old @marks
     invariant if was_exact {
       @is_exact(bank) and every i in 0..done {
         bank.rules_out(rests, @marks, at, rests[i].next, rests[i].end)
@@ -205,11 +203,11 @@ fn Search.try_each_tool(edit self, bank: Bank, at: Size, rests: List<Rest>) -> B
     }
 
     for tool in rest.next..rest.end {
-      invariant @marks == old @marks
       invariant if was_exact {
         @is_exact(bank) and bank.rules_out(rests, @marks, at, rest.next, tool)
       }
 
+      // If some way to finish has this tool on the mark, neither test below can rule it out.
       prove every positions: List<Step> {
         if bank.finishes(positions, rests, @marks, at)
             and bank.tools[tool].kind == mark.kind
@@ -240,12 +238,6 @@ pub fn Search.find_impossible(edit self, bank: Bank) -> Mark? {
 
   for at in reverse 0..@marks.size {
     invariant @marks == old @marks and if (old self).is_exact(bank) { @is_exact(bank) }
-
-    prove every positions: List<Step> {
-      if bank.finishes(positions, bank.rails, @marks, 0) {
-        bank.finishes(positions, bank.rails, @marks, at)
-      }
-    }
 
     if not @can_finish(bank, at, bank.rails) { return @marks[at] }
   }

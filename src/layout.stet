@@ -3,6 +3,8 @@
 // Across the ribbon, a carton's strip is a flap, the carton's height and another flap. Flaps and
 // centering both halve a length, so exact places are counted in halves of a millimeter's smallest
 // unit. Each place is rounded by itself, so that errors don't add up across the ribbon.
+part proofs/layout
+
 import ./legacy { Step }
 import ./machine { Length, Ribbon }
 import ./orders { Carton }
@@ -127,76 +129,4 @@ pub fn marks(ribbon: Ribbon, step_mm: Length, strips: [Carton]) -> List<Mark> {
 
   if any i in 1..found.size { found[i - 1].step >= found[i].step } { fail Problem.too_fine }
   found
-}
-
-// Strips have only one list of marks.
-pub proof fn marks_are_unique(
-  a: [Mark],
-  b: [Mark],
-  ribbon: Ribbon,
-  step_mm: Length,
-  strips: [Carton],
-) {
-  about are_marks_of(a, ribbon, step_mm, strips), are_marks_of(b, ribbon, step_mm, strips)
-
-  require are_marks_of(a, ribbon, step_mm, strips), are_marks_of(b, ribbon, step_mm, strips)
-
-  claim a == b
-
-  prove every i in 1..a.size { a[i] == b[i] } by {
-    spec strip = (i - 1) / 3
-    prove marks_strip(a, strip, strips[strip], edge(ribbon, strips, strip), step_mm)
-    prove marks_strip(b, strip, strips[strip], edge(ribbon, strips, strip), step_mm)
-  }
-}
-
-proof fn rounding_keeps_order(left: Int, right: Int, step_mm: Length) {
-  require left <= right
-  claim nearest_step(left, step_mm) <= nearest_step(right, step_mm)
-  claim if right - left >= 2 * step_mm.units {
-    nearest_step(left, step_mm) < nearest_step(right, step_mm)
-  }
-}
-
-proof fn neighbors_are_apart(
-  found: [Mark],
-  ribbon: Ribbon,
-  step_mm: Length,
-  strips: [Carton],
-  at: Int,
-) {
-  require are_marks_of(found, ribbon, step_mm, strips), 1 <= at < found.size
-  claim found[at - 1].step <= found[at].step
-  claim found[at - 1].step < found[at].step or is_finer_than(step_mm, strips[(at - 1) / 3])
-
-  strip = (at - 1) / 3
-  left = edge(ribbon, strips, strip)
-  flap = both_flaps(strips[strip])
-  right = left + 2 * (flap + strips[strip].height.units)
-  if strip > 0 {
-    prove marks_strip(found, strip - 1, strips[strip - 1], edge(ribbon, strips, strip - 1), step_mm)
-  }
-
-  prove found[3 * strip].step == nearest_step(left, step_mm)
-  prove marks_strip(found, strip, strips[strip], left, step_mm)
-  rounding_keeps_order(left, left + flap, step_mm)
-  rounding_keeps_order(left + flap, right - flap, step_mm)
-  rounding_keeps_order(right - flap, right, step_mm)
-}
-
-// Every third mark is a cut, and the rest are creases.
-pub proof fn kinds_alternate(
-  found: [Mark],
-  ribbon: Ribbon,
-  step_mm: Length,
-  strips: [Carton],
-  at: Int,
-) {
-  require are_marks_of(found, ribbon, step_mm, strips), 0 <= at < found.size
-  claim (found[at].kind is :knife) == (at % 3 == 0)
-
-  strip = (at - 1) / 3
-  if at > 0 {
-    prove marks_strip(found, strip, strips[strip], edge(ribbon, strips, strip), step_mm)
-  }
 }

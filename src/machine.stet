@@ -139,7 +139,6 @@ fn Machine.of(file: MachineFile) -> Machine {
   var tools = List<Tool>()
   for number, rail in file.rails {
     invariant are_tools_of(tools, file.rails[..number], file.step_mm)
-    invariant rails.has_one_spacing_per_rail(tools)
 
     on_rail = rail.tools.map(entry => rail.tool(number, entry, file.step_mm))
     if rails.room_when_idle(on_rail) is none { fail Problem.no_room(rail.name) }

@@ -53,10 +53,6 @@ proof fn still_finishes(
     if rest.next <= tool < rest.end {
       every earlier in rest.next..tool { positions[earlier] <= positions[tool] }
     }
-  } by {
-    prove every earlier in rest.next..tool { positions[earlier] <= positions[tool] } by {
-      keeps_its_spacing(bank.tools, positions, rest, earlier, tool)
-    }
   }
 }
 
@@ -93,6 +89,7 @@ proof fn enough_tools(
     }
   } by {
     if bank.tools[tool].kind == mark.kind and positions[tool] == mark.step {
+      // The same positions finish the later marks without this tool, so the induction applies.
       still_finishes(bank, positions, rests, marks, at, tool)
       enough_tools(bank, positions, left_after(bank.tools, rests, tool, mark), marks, at + 1, kind)
       uses_up(bank.tools, rests, i, tool, mark, kind)

@@ -37,7 +37,6 @@ proof fn each_mark_needs_a_tool(
     )
   }
 
-  prove every nth in 0..needed { places.has(step_of(marks, kind, nth)) }
   pigeonhole(range_list(0, needed), nth => step_of(marks, kind, nth), places)
 }
 

@@ -8,7 +8,8 @@
 - **Where on the ribbon does an order go?** In the middle, with a knife on both outer edges, even if
   that leaves no trim. An order is never shifted or rearranged to make it fit.
 - **What makes a plan good?** Little total travel comes first. Parking then shortens the longest
-  move of later changeovers, where that costs no travel.
+  move of later changeovers, where that costs no travel. Does it have to be the very least? I assume
+  not, since a wider search would be slower. README.md says how far off it can be.
 - **May a parked tool stand over the ribbon?** Yes, since it's raised.
 
 ## Rules that must always hold

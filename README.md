@@ -52,27 +52,54 @@ A flap is half of the box's shorter side. The strips are centered on the ribbon.
 
 ## How sure it is
 
+The proofs start from the rows and fields that were read from the input files. They end at the run
+that's handed over to be saved, and they take the C decoder's word for what a file does. None of
+them says that the program finishes, or that it doesn't crash.
+
 **Proved**
+- The tools are those in the machine's file, in its order. Their spacing and reach are rounded to
+  the safe side, by less than a step. Home has each tool as far left as it can go.
+- A run starts from home, or with `--from`, at exactly the steps that the file lists for the setup
+  that was asked for. A start that's unsafe or leaves out a tool is refused.
+- An order's cuts and creases are those of its own rows, centered on the ribbon. Each edge has one
+  cut, shared by the strips beside it, and each strip has two creases. Each is on the step nearest
+  to its exact place.
+- An order is only refused if no safe setup at all has tools on those steps, or its strips are wider
+  than the ribbon, or two of its lines fall on one step. That holds for a machine of any size.
 - The planned positions keep each rail's tools in order, at their spacing and within their reach,
   and put each chosen tool on its mark.
-- That order and spacing also hold during a changeover, whether the tools move one at a time in the
-  writer's order, or all at once at the same speed.
-- If an order's strips are laid out, each edge has one cut, shared by the strips beside it, and
-  each strip has two creases. Each is on the step nearest to its exact place.
-- The travel that's worked out for a changeover is that between its decoded positions.
+- That order and spacing also hold on the way from one planned setup to the next, whether the tools
+  move one at a time in the order that the file's bytes list them, or all at once at the same speed.
+- The travel that's worked out for a changeover, in steps, is that between its decoded positions.
 
-**Checked on every run,** by a check that's proved to pass nothing else: the old decoder, starting
-from where it left the previous file, finds every tool safely placed, one lowered tool of the right
-kind on each cut and crease, and no other tool lowered.
+**Checked on every run:** the old decoder, starting from where it left the previous file, finds
+every tool safely placed, one lowered tool of the right kind on each of that order's cuts and
+creases, and no other tool lowered. It's proved that a run is only saved if it has a file for each
+order, in sequence, and each has passed this check against its own order's boxes.
 
 **Only tested**
-- Reading the inputs, writing the reports, and the C code.
+- An order that isn't refused does get its file, with no crash and no failed check. This is tried on
+  drawn machines of up to 24 tools, with orders that are known to be possible.
+- The reason that a refusal gives.
+- Reading JSON and CSV, gathering rows into orders, and the C code.
+- Writing the reports, and that positions.csv reads back as it was written.
 - The new writer's bytes are the same as the old one's.
-- No possible order is refused, compared with trying every arrangement on small machines.
-- Travel is the least possible on small machines. On larger ones the search keeps only its best
-  few plans, so it may miss the very best.
 - Parking ahead adds no travel, and makes no changeover's longest move longer.
-- The folder is saved whole or not at all, even if the power fails, and is never overwritten.
+- The folder gets the checked files under the right numbers. It's saved whole or not at all, even if
+  the power fails, and is never overwritten.
+
+**Travel is low, but not always the least.** The search keeps only its best few plans, and can miss
+the very best one even with four tools. The tests fail if any of these results gets worse:
+
+| Machines | Orders in a run | Travel |
+|-|-|-|
+| 300 drawn, with up to 5 tools on rails of 10 places | 4 or 6 | Always the least possible. |
+| 210 drawn, with 4 to 10 tools on rails of 1,000 steps | 6 | The least in 200 runs, and at most 7% more in the rest. In all, 0.2% more. |
+| The example, with 19 tools | 200 | 101.5 m. The knives' share is 0.11% above their least. The wheels' least isn't known. |
+| One like it, with steps of 1/32 in | 10,000 | 3,769 m. The least isn't known. |
+
+Those are samples and not limits. In a wider trial on 4 to 10 tools, the worst run was about 20% above
+the least.
 
 10,000 orders on the example's 19 tools take about 3 seconds. Deciding whether a crowded order fits
 is a full search, whose worst case grows quickly with the number of rails. The hardest order that

@@ -109,3 +109,12 @@ test "a long run on the example's machine needs no more travel than it used to" 
   knife_moves = run.flat_map(change => distances(change.before[..7], change.after.positions[..7]))
   expect least_travel_by_choices(knives) == 506_180 and knife_moves.sum() <= 506_740
 }
+
+// The example has enough tools to leave one standing on every line of both boxes.
+test "when two boxes take turns, each gets tools of its own" {
+  machine = Machine.parse(example)
+  boxes = [order_of(2, 430, 220), order_of(2, 600, 590)]
+  run = plan(machine, machine.home, List.filled_by(200, at => boxes[at % 2]))
+  expect run.sum(change => change.travel().total) <= 123_300
+  expect run[10..].all(change => change.travel().total == 0)
+}

@@ -96,3 +96,39 @@ test "a large machine's orders get their tools, with any effort" (seed: u32, cou
   run = planted_run(edit rng, count, 3)
   _ = travel_when_pushed(run, effort: rng.below(50))
 }
+
+// Returns two cuts that one rail can make, in the middle of its 1,000 steps.
+fn two_cuts(edit rng: random.Rng, spacing: Int) -> List<Mark> {
+  offsets = List.filled_by(2, _ => rng.below(600 - 2 * spacing)).sorted()
+  [cut(200 + offsets[0]), cut(200 + offsets[1] + spacing)]
+}
+
+// Fetching a spare tool can take dozens of orders to pay off, which short runs never show.
+test "when a few orders keep coming back, a long run gets nearly the least travel" {
+  set_time_limit(120s)
+  var rng = random.new(8), total = 0, total_least = 0, worst_percent = 0
+  for number in 0..18 {
+    spacing = 5 + rng.below(20)
+    tools = if number % 2 == 0 {
+      rail(0, "KKKKKKK", spacing, 1000)
+    } else {
+      rail(0, "KKK", spacing, 1000) + rail(1, "KKK", spacing, 1000)
+    }
+
+    few = List.filled_by(2 + number % 3, _ => two_cuts(edit rng, spacing))
+    run = Run {
+      tools,
+      start: (rails.room_when_idle(tools) else panic("the tools fit")).leftmost,
+      orders: List.filled_by(100, _ => few[rng.below(few.size)]),
+    }
+
+    (travel, least) = (travel_when_pushed(run), least_travel_by_choices(run))
+    expect travel >= least
+    worst_percent = max(worst_percent, (100 * (travel - least)).ceil_div(least))
+    total += travel
+    total_least += least
+  }
+
+  expect worst_percent <= 1
+  expect total_least == 47_489 and total <= 47_503
+}

@@ -94,13 +94,15 @@ the very best one even with four tools. The tests fail if any of these results g
 | Machines | Orders in a run | Travel |
 |-|-|-|
 | 300 drawn, with up to 5 tools on rails of 10 places | 4 or 6 | Always the least possible. |
-| 210 drawn, with 4 to 10 tools on rails of 1,000 steps | 6 | The least in 200 runs, and at most 7% more in the rest. In all, 0.2% more. |
-| The example, with 19 tools | 200 | 101.5 m. The knives' share is 0.11% above their least. The wheels' least isn't known. |
-| One like it, with steps of 1/32 in | 10,000 | 3,769 m. The least isn't known. |
+| 210 drawn, with 4 to 10 tools on rails of 1,000 steps | 6 | The least in 203 runs, and at most 7% more in the rest. In all, 0.1% more. |
+| 18 drawn, with 6 or 7 knives | 100, with a few that keep coming back | At most 1% above the least. |
+| The example, with 19 tools | 200 | 95.7 m. The knives' share is 0.11% above their least. The wheels' least isn't known. |
+| One like it, with steps of 1/32 in | 10,000 | 3,711 m. The least isn't known. |
 
-Those are samples and not limits. In a wider trial on 4 to 10 tools, the worst run was about 20% above
-the least.
+Those are samples and not limits. In 1,400 short runs on 4 to 10 tools, the worst was 10% above the
+least. In 60 long runs of two boxes taking turns on the example, the worst needed 39% more than if
+each box had kept the best tools for it, and the average 2% more.
 
-10,000 orders on the example's 19 tools take about 3 seconds. Deciding whether a crowded order fits
+10,000 orders on the example's 19 tools take about 15 seconds. Deciding whether a crowded order fits
 is a full search, whose worst case grows quickly with the number of rails. The hardest order that
 was tried, of 18 strips on six rails that all carry both kinds of tool, took under a second.

@@ -3,14 +3,24 @@
 // This is a beam search. It carries several plans from order to order, so a choice that costs more
 // now wins if it saves travel later. Its plans move an idle tool only when it's pushed, which is
 // the least travel that a choice of tools allows.
+//
+// Travel so far isn't enough to rank plans by. Fetching a spare tool costs far more than nudging a
+// near one, and may take dozens of orders to pay off. So some plans are kept for how well their
+// tools stand for the coming orders.
 import ./bank { Bank, Rest, Search }
 import ./layout { Mark, is_left_to_right }
 import ./legacy { Step }
+import ./outlook { Outlook }
 import ./rails { Tool, has_one_spacing_per_rail }
 
-// How many plans are kept after each mark, and after each order.
-const drafts_kept = 256
-const plans_kept = 32
+// Each beam extends all of the plans, and keeps its best drafts after each mark and its best plans
+// after each order. It ranks them by their travel, plus `weight` times the tools' distance from the
+// marks of the orders ahead. A weight above 1 supposes that more orders like those will follow.
+table Beam | orders_ahead: Size | weight: Int | drafts_kept: Size | plans_kept: Size {
+  cheapest | 0                  | 0           | 256               | 32
+  near     | 32                 | 1           | 32                | 8
+  far      | 64                 | 4           | 32                | 8
+}
 
 // How many states are explored to find cheaper ways to make an order, once one way is known. Only a
 // crowded order on many rails comes near this.
@@ -34,10 +44,10 @@ data Choice { parent: Size, tools: List<Size> }
 // A plan's totals, at the end of an order.
 data Plan { positions: List<Step>, travel: Int }
 
-// A plan partway through an order. Its travel counts the pushes that its choices have forced.
-data Draft { choice: Choice, rests: List<Rest>, travel: Int }
+// A plan partway through an order. It counts the pushes that its choices have forced.
+data Draft { choice: Choice, rests: List<Rest>, positions: List<Step>, travel: Int }
 
-data Extension { draft: Size, tool: Size, travel: Int }
+data Extension { draft: Size, rail: Size, tool: Size, travel: Int, rank: Int }
 
 // The travel of the tools that have to be pushed right, to start at the rest's limit.
 fn push_travel(tools: [Tool], positions: [Step], rest: Rest) -> Int {
@@ -64,44 +74,80 @@ fn rest_travel(tools: [Tool], positions: [Step], rest: Rest, tool: Size, step: S
   travel + push_travel(tools, positions, Rest { ..rest, next: tool + 1, limit: step + spacing })
 }
 
-// Returns every way to add this mark to a draft, cheapest first.
-fn extensions(bank: Bank, plans: [Plan], drafts: [Draft], mark: Mark) -> List<Extension> {
+// Returns where the tools are once this one has gone to the step, and pushed the rest's others
+// aside.
+fn moved(tools: [Tool], positions: [Step], rest: Rest, tool: Size, step: Step) -> List<Step> {
+  var after = copy positions
+  for other in rest.next..rest.end {
+    limit = step + (other - tool) * tools[tool].spacing
+    if other <= tool { after[other] = min(after[other], limit) }
+    if other >= tool { after[other] = max(after[other], limit) }
+  }
+
+  after
+}
+
+// Returns every way to add this mark to a draft, best first.
+fn extensions(
+  bank: Bank,
+  beam: Beam,
+  outlook: Outlook,
+  plans: [Plan],
+  drafts: [Draft],
+  mark: Mark,
+) -> List<Extension> {
   var found = List<Extension>()
   for at, draft in drafts {
     positions = plans[draft.choice.parent].positions
-    for rest in draft.rests {
+    for rail, rest in draft.rests {
       elsewhere = draft.travel - push_travel(bank.tools, positions, rest)
       for tool in rest.next..rest.end {
         if not bank.can_take(rest, tool, mark) { continue }
         travel = elsewhere + rest_travel(bank.tools, positions, rest, tool, mark.step)
-        found.push(Extension { draft: at, tool, travel })
+        var rank = travel
+        if not outlook.is_empty() {
+          after = moved(bank.tools, draft.positions, rest, tool, mark.step)
+          rank += beam.weight * outlook.distance(after)
+        }
+
+        found.push(Extension { draft: at, rail, tool, travel, rank })
       }
     }
   }
 
-  found.sort_by_int(extension => extension.travel)
+  found.sort_by_int(extension => extension.rank)
   found
 }
 
-// Returns the best ways to follow these plans with one order, cheapest first. A draft is kept only
-// if it can be finished, so narrowing the search never loses an order that's possible.
-fn draft_order(bank: Bank, edit search: Search, plans: [Plan], marks: [Mark]) -> List<Draft> {
+// Returns the best ways to follow these plans with one order, best first. A draft is kept only if
+// it can be finished, so narrowing the search never loses an order that's possible.
+fn draft_order(
+  bank: Bank,
+  beam: Beam,
+  outlook: Outlook,
+  edit search: Search,
+  plans: [Plan],
+  marks: [Mark],
+) -> List<Draft> {
   var drafts = List.filled_by(plans.size, parent => Draft {
     choice: Choice { parent, tools: [] },
     rests: bank.rails,
+    positions: plans[parent].positions,
     travel: plans[parent].travel,
   })
 
   for at, mark in marks {
     var longer = List<Draft>()
-    for extension in extensions(bank, plans, drafts, mark) {
+    for extension in extensions(bank, beam, outlook, plans, drafts, mark) {
       draft = drafts[extension.draft]
       rests = bank.after_taking(draft.rests, extension.tool, mark)
       if not search.can_finish(bank, at + 1, rests) { continue }
 
       choice = Choice { ..draft.choice, tools: draft.choice.tools + [extension.tool] }
-      longer.push(Draft { choice, rests, travel: extension.travel })
-      if longer.size == drafts_kept { break }
+      rest = draft.rests[extension.rail]
+      positions = moved(bank.tools, draft.positions, rest, extension.tool, mark.step)
+      longer.push(Draft { choice, rests, positions, travel: extension.travel })
+      if longer.size == beam.drafts_kept { break }
     }
 
     drafts = longer
@@ -114,28 +160,29 @@ fn Choice.assign(self, marks: [Mark], edit jobs: Jobs) {
   for at, tool in @tools { jobs[tool] = marks[at].step }
 }
 
-// Turns the best drafts into plans. Of those that leave the tools in the same places, only the
-// cheapest is worth keeping.
-fn finish_order(
-  tools: [Tool],
+// Returns the drafts that become plans, once they've made the first of these orders. There's no use
+// for one that leaves the tools where another does, and has no less travel.
+fn best_drafts(
+  bank: Bank,
+  edit search: Search,
   plans: [Plan],
-  drafts: [Draft],
-  marks: [Mark],
-) -> (List<Plan>, List<Choice>) {
-  var finished = List<Plan>(), choices = List<Choice>()
-  for draft in drafts {
-    var jobs: Jobs = List.filled(tools.size, none)
-    draft.choice.assign(marks, edit jobs)
-    room = rails.find_room(tools, jobs) else panic("a draft's tools have room")
-    positions = room.nearest(plans[draft.choice.parent].positions)
-    if finished.any(plan => plan.positions == positions) { continue }
+  orders: [List<Mark>],
+) -> List<Draft> {
+  var kept = List<Draft>()
+  for beam in Beam.all {
+    outlook = Outlook(bank.tools, orders[1..].first_items(beam.orders_ahead))
+    full = kept.size + beam.plans_kept
+    for draft in draft_order(bank, beam, outlook, edit search, plans, orders[0]) {
+      if kept.any(other => other.positions == draft.positions and other.travel <= draft.travel) {
+        continue
+      }
 
-    finished.push(Plan { positions, travel: draft.travel })
-    choices.push(draft.choice)
-    if finished.size == plans_kept { break }
+      kept.push(draft)
+      if kept.size == full { break }
+    }
   }
 
-  (finished, choices)
+  kept
 }
 
 // Fills in the jobs of one bank's tools.
@@ -149,22 +196,21 @@ fn assign_bank(
   claim if fails Impossible(e) { is_impossible(bank.tools, orders, e.order) }
 
   var plans: List<Plan> = [Plan { positions: start, travel: 0 }], history = List<List<Choice>>()
-  for order, all_marks in orders {
-    marks = bank.share_of(all_marks)
+  shares = orders.map(marks => bank.share_of(marks))
+  for order, marks in shares {
     var search = Search(marks)
     if search.find_impossible(bank) is some(mark) { fail Impossible { order, mark } }
 
     search.limit_effort(effort)
-    drafts = draft_order(bank, edit search, plans, marks)
-    (finished, choices) = finish_order(bank.tools, plans, drafts, marks)
-    plans = finished
-    history.push(choices)
+    drafts = best_drafts(bank, edit search, plans, shares[order..])
+    plans = drafts.map(draft => Plan { positions: draft.positions, travel: draft.travel })
+    history.push(drafts.map(draft => draft.choice))
   }
 
-  // The cheapest plan is the first, and its choices lead back from there.
-  var plan: Size = 0
+  // The cheapest plan's choices lead back from the last order.
+  var plan = plans.find_min_by(each_plan => each_plan.travel) else panic("some plan is always kept")
   for order, choices in reverse history {
-    choices[plan].assign(bank.share_of(orders[order]), edit jobs[order])
+    choices[plan].assign(shares[order], edit jobs[order])
     plan = choices[plan].parent
   }
 }

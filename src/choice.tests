@@ -67,8 +67,8 @@ test "on 4 to 10 tools, six orders seldom get more than the least travel" {
     total_least += least
   }
 
-  expect missed <= 10 and worst_percent <= 7
-  expect total_least == 668_960 and total <= 670_220
+  expect missed <= 7 and worst_percent <= 7
+  expect total_least == 668_960 and total <= 669_578
 }
 
 // The two lone wheels stand on the first marks, so the cheap drafts all use them there. But the

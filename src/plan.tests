@@ -96,8 +96,8 @@ test "a long run on the example's machine needs no more travel than it used to" 
   var rng = random.new(7), lineup = List<Order>()
   for _ in 0..200 { lineup.push(mixed_order(edit rng)) }
   run = plan(machine, machine.home, lineup)
-  expect run.sum(change => change.travel().total) <= 1_014_675
-  expect run.sum(change => change.travel().longest) <= 219_990
+  expect run.sum(change => change.travel().total) <= 957_160
+  expect run.sum(change => change.travel().longest) <= 207_060
 
   // The seven knives have a rail to themselves, so every choice of them can be tried.
   knives = Run {

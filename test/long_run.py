@@ -145,7 +145,7 @@ random.seed(1)
 # Its step is 1/32 in, so almost no metric size is a whole number of steps.
 inch_machine = Machine("0.79375", 110, ["K" * 7, "W" * 6, "W" * 6])
 travel = check_run(inch_machine, random_orders(10_000), "first")
-assert travel <= 3_768_673, float(travel)  # This is what it needs today, so lower it if that falls.
+assert travel <= 3_710_991, float(travel)  # This is what it needs today, so lower it if that falls.
 check_run(inch_machine, random_orders(100), "second", "--from", "first/positions.csv")
 
 # This order once took gigabytes to plan.

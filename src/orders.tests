@@ -71,3 +71,9 @@ test "each row lands in its own order, in the sheet's sequence" (
     })
   }
 }
+
+// Pasting from a web page or an e-mail often brings one along.
+test "a no-break space after its name doesn't split an order in two" {
+  orders = parse("{header}wine,2,330,250,340\nwine\u{a0},1,330,250,340\n")
+  expect orders.map(order => (order.name, order.strip_count())) == [("wine", 3)]
+}

@@ -77,3 +77,29 @@ test "a no-break space after its name doesn't split an order in two" {
   orders = parse("{header}wine,2,330,250,340\nwine\u{a0},1,330,250,340\n")
   expect orders.map(order => (order.name, order.strip_count())) == [("wine", 3)]
 }
+
+// Each of these shows as "café 12" in a spreadsheet.
+const lookalikes: List<Text> = [
+  "caf\u{e9} 12",
+  "cafe\u{301} 12",
+  "caf\u{e9}\u{a0}12",
+  "caf\u{e9}  12",
+  "\u{3000}caf\u{e9} 12\u{202f}",
+  "\u{feff}caf\u{e9} 12\u{200b}",
+  "\u{200e}cafe\u{ad}\u{301} 12",
+  "caf\u{e9} 12\n",
+]
+
+test "names that look the same are one order, under its first spelling" {
+  (first, second) = (each(lookalikes), each(lookalikes))
+  orders = parse("{header}\"{first}\",2,2,2,2\n\"{second}\",1,2,2,2\n")
+  expect orders.map(order => (order.name, order.strip_count())) == [(first, 3)]
+  expect parse(
+    "{header}\"{first}\",2,2,2,2\nB,1,2,2,2\n\"{second}\",1,2,2,2\n"
+  ) fails Problem.split_order(_, _)
+}
+
+test "names that look different are different orders" {
+  other = each("cafe 12", "Caf\u{e9} 12", "caf\u{e9}12", "caf\u{e9} 1\u{b2}", "caf\u{e9} 012")
+  expect parse("{header}{each(lookalikes[..5])},1,2,2,2\n{other},1,2,2,2\n").size == 2
+}

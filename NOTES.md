@@ -26,6 +26,8 @@
 ## Other rules
 - One order that can't be made stops the whole run, and only one such order is named.
 - An order's name can't come back after another order's rows, since that suggests a missorted sheet.
+- Order names that differ only in spacing, in invisible characters or in how an accent is stored are
+  the same name. Upper and lower case are different.
 - Other columns in the orders are ignored, but an unknown field in the machine is an error.
 - A place exactly halfway between two steps goes to the right one. Two strips of the same box can
   therefore differ by a step, as they can whenever a size isn't a whole number of steps.

@@ -1,5 +1,6 @@
 // Reads the orders, in the sequence that they'll run.
 import csv
+import unicode
 import ./legacy { max_tools }
 import ./machine { Length, Name }
 
@@ -27,14 +28,26 @@ Problem is Shown {
   }
 }
 
+// Two names give the same text if they differ only in spacing, in invisible characters, or in how
+// an accent is stored. Unlike `unicode.name_key`, this keeps 12a and 12A apart.
+fn as_seen(name: Str) -> Text {
+  var visible = ""
+  for char in name.chars {
+    if not unicode.is_default_ignorable(char) { visible.push_char(char) }
+  }
+
+  unicode.words(unicode.nfc(visible)).join(" ")
+}
+
 pub fn parse(text: Str) -> List<Order> {
   var reader = csv.named_reader(text, ','), orders = List<Order>(), names = Set<Text>()
   while reader.next() {
     row = reader.decode<Row>(csv.RecordOptions { trim_cells: true })
-    if orders.is_empty() or orders[orders.size - 1].name != row.order {
+    name = as_seen(row.order)
+    if orders.is_empty() or as_seen(orders[orders.size - 1].name) != name {
       // A sheet that was sorted by another column would otherwise run as parts of orders.
-      if names.has(row.order) { fail Problem.split_order(row.order, reader.line) }
-      names.add(row.order)
+      if names.has(name) { fail Problem.split_order(row.order, reader.line) }
+      names.add(name)
       orders.push(Order { name: row.order, line: reader.line, cartons: [] })
     }
 

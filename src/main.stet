@@ -13,10 +13,12 @@ import ./plan
 import ./positions
 import ./report
 
-// Whatever is saved has been decoded, and makes the orders that it's reported to make.
+// Whatever is saved has been decoded, makes the orders that it's reported to make, and moves the
+// tools there in a safe order.
 claim before save(_, machine, start, lineup, run) {
-  plan.carries_out(run, machine, start, lineup)
-    and every checked in run { plan.was_decoded(checked) }
+  plan.carries_out(run, machine, start, lineup) and every checked in run {
+    plan.was_decoded(checked) and plan.moves_safely(machine.tools, checked)
+  }
 }
 
 claim never uses files except [io.read_text, save]

@@ -86,6 +86,13 @@ pub spec fn was_decoded(checked: Changeover) -> Bool {
   }
 }
 
+// The file's moves lead from one safe set of positions to another, in the safe order.
+pub spec fn moves_safely(tools: [Tool], checked: Changeover) -> Bool {
+  is_safe(tools, checked.before) and any planned: List<Step> {
+    is_safe(tools, planned) and writer.lists_moves(checked.file, checked.before, planned)
+  }
+}
+
 fn marks_for(machine: Machine, order: Order) -> List<Mark> {
   claim if succeeds { asks_for(machine, order, result) }
   claim if fails Refusal(e) { e.is_about(order) and cannot_make(machine, order) }
@@ -131,7 +138,7 @@ fn write_and_check(tools: [Tool], start: [Step], marks: [List<Mark>]) -> List<Ch
   }
 
   claim if succeeds {
-    every changeover in result { was_decoded(changeover) }
+    every changeover in result { was_decoded(changeover) and moves_safely(tools, changeover) }
   }
 
   claim if fails choice.Impossible(e) { choice.is_impossible(tools, marks, e.order) }
@@ -156,7 +163,9 @@ pub fn plan(machine: Machine, start: [Step], orders: [Order]) -> List<Changeover
   proved require is_safe(machine.tools, start)
   claim if succeeds { carries_out(result, machine, start, orders) }
   claim if succeeds {
-    every changeover in result { was_decoded(changeover) }
+    every changeover in result {
+      was_decoded(changeover) and moves_safely(machine.tools, changeover)
+    }
   }
 
   // An order is only refused if no setup at all would make it.

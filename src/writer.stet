@@ -103,15 +103,21 @@ spec fn has_moves_at(file: [u8], at: Int, moves: [Move]) -> Bool {
   }
 }
 
+// The file lists just the moves between these positions, in the order that `each_move_is_safe` is
+// about. The decoder only finds where the tools end up, so it wouldn't notice an unsafe order.
+pub spec fn lists_moves(file: [u8], before: [Step], after: [Step]) -> Bool {
+  count_at = 10 + before.size.ceil_div(8)
+  before.size == after.size
+    and file.le16(count_at) == list_moves(before, after).size
+    and has_moves_at(file, count_at + 2, list_moves(before, after))
+}
+
 // Returns the file that takes the tools from one set of positions to the next setup.
 pub fn encode(before: [Step], after: Setup) -> List<u8> {
   require before.size <= max_tools, after.positions.size == before.size
+  claim lists_moves(result, before, after.positions)
 
-  // The decoder only finds where the tools end up, so it wouldn't notice moves in an unsafe order.
   spec count_at = 10 + before.size.ceil_div(8)
-  claim result.le16(count_at) == list_moves(before, after.positions).size
-  claim has_moves_at(result, count_at + 2, list_moves(before, after.positions))
-
   var file = copy "SLT1".bytes
   file.put_le16(u16(before.size))
   file.put_le32(positions_checksum(before))

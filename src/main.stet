@@ -78,6 +78,12 @@ fn starting_positions(options: Options, machine: Machine) -> List<Step> {
 }
 
 fn write_setups(options: Options) {
+  // A run is for the machine that was read, and has all of the orders that were read.
+  claim before save(_, for_machine, _, for_orders, _) {
+    (any Machine.parse(_) returned parsed { parsed == for_machine })
+      and any orders.parse(_) returned parsed { parsed == for_orders }
+  }
+
   // A run starts from home, unless the options name another setup.
   claim before save(_, for_machine, from, _, _) {
     if options.from is some(file) {

@@ -10,6 +10,13 @@
 - **What makes a plan good?** Little total travel comes first. Parking then shortens the longest
   move of later changeovers, where that costs no travel. Does it have to be the very least? I assume
   not, since a wider search would be slower. README.md says how far off it can be.
+- **Will a machine have five or more rails?** I assume not. There the search for a crowded order can
+  run out of memory, as it does for 18 strips of a box 60 mm wide and 20 mm high, on six rails of 7
+  to 16 tools in the pattern knife, wheel, wheel, at spacings of 50 to 150 mm. The search could give
+  up after a set effort, but that would refuse some orders that can be made, against rule 5.
+- **Must an empty `--out` folder be kept as it is?** I assume not. Putting a finished folder in its
+  place is what keeps rule 7. Writing into it would keep its group and allow `.` or a link, but a
+  power cut could then leave part of a run.
 - **May a parked tool stand over the ribbon?** Yes, since it's raised.
 
 ## Rules that must always hold
@@ -39,4 +46,6 @@
 - Tool names are unique on the whole machine, and so are rail names.
 - Each run numbers its setups from 1. Setup 0 in positions.csv is where it started.
 - `--from` reads only the columns `setup`, `tool` and `step`, so its file can be written by hand.
+- `--from` can't tell that its file has lost whole setups from the end, and takes the last one that's
+  there. The decoder then refuses the first file, unless the tools really are in those positions.
 - The folder above `--out` has to exist.

@@ -23,7 +23,9 @@ It prints:
     total                            19680.0
 
 The folder has to be new or empty. It gets the setup files, that table as travel.csv, and
-positions.csv, which says where each tool stands in each setup and what it does there.
+positions.csv, which says where each tool stands in each setup and what it does there. An empty
+folder is replaced by a new one, so it loses its group and any access list, and it can't be `.` or a
+link. To share the files, name a new folder inside a shared one.
 
 The files hold movements, so load them in order. A run starts from home, where each tool is as far
 left as it can go. To start where an earlier run ended, or after one of its setups:
@@ -59,6 +61,7 @@ them says that the program finishes, or that it doesn't crash.
 **Proved**
 - The tools are those in the machine's file, in its order. Their spacing and reach are rounded to
   the safe side, by less than a step. Home has each tool as far left as it can go.
+- A run is for that machine, and has all of the orders that were read.
 - A run starts from home, or with `--from`, at exactly the steps that the file lists for the setup
   that was asked for. A start that's unsafe or leaves out a tool is refused.
 - An order's cuts and creases are those of its own rows, centered on the ribbon. Each edge has one
@@ -69,7 +72,7 @@ them says that the program finishes, or that it doesn't crash.
 - The planned positions keep each rail's tools in order, at their spacing and within their reach,
   and put each chosen tool on its mark.
 - That order and spacing also hold on the way from one planned setup to the next, whether the tools
-  move one at a time in the order that the file's bytes list them, or all at once at the same speed.
+  move one at a time in the order that the saved file lists them, or all at once at the same speed.
 - The travel that's worked out for a changeover, in steps, is that between its decoded positions.
 
 **Checked on every run:** the old decoder, starting from where it left the previous file, finds
@@ -103,6 +106,9 @@ Those are samples and not limits. In 1,400 short runs on 4 to 10 tools, the wors
 least. In 60 long runs of two boxes taking turns on the example, the worst needed 39% more than if
 each box had kept the best tools for it, and the average 2% more.
 
-10,000 orders on the example's 19 tools take about 15 seconds. Deciding whether a crowded order fits
-is a full search, whose worst case grows quickly with the number of rails. The hardest order that
-was tried, of 18 strips on six rails that all carry both kinds of tool, took under a second.
+10,000 orders on the example's 19 tools take about 15 seconds.
+
+**A crowded order on five or more rails may never get an answer.** Deciding whether an order fits is
+a full search. On three or four rails, thousands of drawn orders of up to 20 narrow strips took at
+most 2 seconds each. On five or six, some use more than 8 GB within a minute. If memory runs out,
+the program stops with exit code 102 or is killed, and nothing is saved.

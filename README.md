@@ -108,7 +108,7 @@ each box had kept the best tools for it, and the average 2% more.
 
 10,000 orders on the example's 19 tools take about 15 seconds.
 
-**A crowded order on five or more rails may never get an answer.** Deciding whether an order fits is
-a full search. On three or four rails, thousands of drawn orders of up to 20 narrow strips took at
-most 2 seconds each. On five or six, some use more than 8 GB within a minute. If memory runs out,
-the program stops with exit code 102 or is killed, and nothing is saved.
+**A crowded order on many rails may never get an answer.** Deciding whether an order fits is a full
+search. On three or four rails, thousands of drawn orders of up to 20 narrow strips took at most 2
+seconds each. On five, some were still running after 8 seconds, and on six, some used 8 GB within a
+minute. If memory runs out, the program stops with exit code 102 or is killed, and nothing is saved.

@@ -1,23 +1,7 @@
 # Notes
 
 ## Open questions about the spec
-- **What is the old file format?** None was given, so legacy/slit.h defines one. Don't send these
-  files to a real machine until its own decoder has taken the place of legacy/slit.c.
-- **Which boxes?** Every box is taken to be a regular slotted carton, whose flaps are half of its
-  shorter side. Dimensions are from crease to crease, with no allowance for the board's thickness.
-- **Where on the ribbon does an order go?** In the middle, with a knife on both outer edges, even if
-  that leaves no trim. An order is never shifted or rearranged to make it fit.
-- **What makes a plan good?** Little total travel comes first. Parking then shortens the longest
-  move of later changeovers, where that costs no travel. Does it have to be the very least? I assume
-  not, since a wider search would be slower. README.md says how far off it can be.
-- **Will a machine have five or more rails?** I assume not. There the search for a crowded order can
-  run out of memory, as it does for 18 strips of a box 60 mm wide and 20 mm high, on six rails of 7
-  to 16 tools in the pattern knife, wheel, wheel, at spacings of 50 to 150 mm. The search could give
-  up after a set effort, but that would refuse some orders that can be made, against rule 5.
-- **Must an empty `--out` folder be kept as it is?** I assume not. Putting a finished folder in its
-  place is what keeps rule 7. Writing into it would keep its group and allow `.` or a link, but a
-  power cut could then leave part of a run.
-- **May a parked tool stand over the ribbon?** Yes, since it's raised.
+None.
 
 ## Rules that must always hold
 1. Tools on one rail keep their order and their minimum spacing, during a changeover as well as
@@ -31,6 +15,18 @@
 7. I get all of a run's setup files or none, and an earlier run's are never overwritten.
 
 ## Other rules
+- The file format is the one that legacy/slit.h defines. **Don't send these files to a real machine**
+  until its own decoder has taken the place of legacy/slit.c.
+- Every box is a regular slotted carton. Dimensions are from crease to crease, with no allowance for
+  the board's thickness.
+- An order goes in the middle of the ribbon, with a knife on both outer edges, even if that leaves no
+  trim. It's never shifted or rearranged to make it fit.
+- Little total travel comes first, even if planning is slower for it. It needn't be the very least,
+  so long as README.md says how far off it can be. Parking then shortens the longest move of later
+  changeovers, where that costs no travel.
+- A parked tool is raised, so it may stand over the ribbon.
+- An empty `--out` folder is replaced, which is what keeps rule 7.
+- A machine may have five or more rails.
 - One order that can't be made stops the whole run, and only one such order is named.
 - An order's name can't come back after another order's rows, since that suggests a missorted sheet.
 - Order names that differ only in spacing, in invisible characters or in how an accent is stored are

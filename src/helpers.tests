@@ -237,3 +237,21 @@ pub fn least_travel_by_choices(run: Run) -> Int {
 
   best[0].1
 }
+
+// Returns the JSON of a machine like the example, whose rails have these patterns and spacings.
+pub fn machine_with(listed: [(Str, Int)]) -> Text {
+  entries = List.filled_by(listed.size, number => {
+    (pattern, spacing_mm) = listed[number]
+    tools = rail(number, pattern, 1, 0).map(tool => {
+      `{"name": "` + tool.name + `", "kind": "` + tool.kind.name + `"}`
+    })
+
+    `{"from_mm": 0, "to_mm": 2800, `
+      + "\"name\": \"r{number}\", \"spacing_mm\": {spacing_mm}, \"tools\": [{tools.join(", ")}]"
+      + `}`
+  })
+
+  `{"step_mm": 0.1, "ribbon": {"from_mm": 150, "to_mm": 2650}, "rails": [`
+    + entries.join(", ")
+    + `]}`
+}

@@ -1,4 +1,5 @@
 // These tests run the real main, and the real C decoder, on a simulated machine.
+import ./helpers { machine_with }
 import ./legacy { Legacy, Setup }
 import server/scenarios {
   CommandResult, check_all_or_nothing, check_concurrent, read_file, read_file_bytes, run_command,
@@ -160,5 +161,84 @@ test "a start that isn't in the file is refused, and no other is used" with scen
       }
 
     expect read_file_bytes("out/0001.slt") is none
+  })
+}
+
+// The owner's rails have 13 tools each, at a spacing of 110 mm.
+fn owners_machine(rail_count: Size) -> Text {
+  machine_with(List.filled<(Str, Int)>(rail_count, ("KWWKWWKWWKWWK", 110)))
+}
+
+fn run_on(machine: Str, rows: Str) -> CommandResult {
+  write_file("machine", machine)
+  write_file("orders", "{header}{rows}\n")
+  run_command("machine orders -o out")
+}
+
+fn expect_stopped(found: CommandResult, exit_code: u8, message: Str) {
+  expect found == CommandResult { exit_code, stderr: "slitter: orders: {message}\n" }
+  expect read_file_bytes("out/0001.slt") is none
+}
+
+// The table of a run that has one order.
+fn expect_made(found: CommandResult, row: Str) {
+  expect found.exit_code == 0 and found.stderr == ""
+  expect found.stdout.lines()[1] == row
+}
+
+test "an order in centimeters is refused, and made once it's corrected" with scenarios {
+  with_tool(() => {
+    expect_stopped(
+      run_on(owners_machine(6), "shoes,3,40,30,20"),
+      1,
+      "line 2: order shoes is too crowded: it has 7 lines from 1325.0 mm to 1425.0 mm, and the machine has 6 rails",
+    )
+
+    expect_made(
+      run_on(owners_machine(6), "shoes,3,400,300,200"),
+      "0001.slt  shoes           16     5690.0            830.0",
+    )
+  })
+}
+
+test "a crowded stretch is found in the middle of a wide order" with scenarios {
+  with_tool(() => {
+    sample = "sample,8,900,63,63\nsample,2,900,20,10\nsample,8,900,63,63"
+    expect_stopped(
+      run_on(owners_machine(6), "wine,3,330,250,340\n{sample}"),
+      1,
+      "line 3: order sample is too crowded: it has 7 lines from 1338.5 mm to 1420.0 mm, and the machine has 6 rails",
+    )
+
+    expect_stopped(
+      run_on(owners_machine(8), "tubes,10,900,50,50\ntubes,3,900,20,10\ntubes,10,900,50,50"),
+      1,
+      "line 2: order tubes is too crowded: it has 9 lines from 1330.0 mm to 1425.0 mm, and the machine has 8 rails",
+    )
+  })
+}
+
+test "seven lines fit on six rails over exactly the spacing, and over no less" with scenarios {
+  machine = machine_with([("KK", 110), ("K", 110), ("W", 110), ("W", 110), ("W", 110), ("W", 110)])
+  with_tool(() => {
+    expect_stopped(
+      run_on(machine, "pens,2,900,30,24.9"),
+      1,
+      "line 2: order pens is too crowded: it has 7 lines from 1345.1 mm to 1454.9 mm, and the machine has 6 rails",
+    )
+
+    expect_made(
+      run_on(machine, "pens,2,900,30,25"),
+      "0001.slt  pens             7     9690.0           1440.0",
+    )
+  })
+}
+
+test "an order of many narrow strips is made" with scenarios {
+  with_tool(() => {
+    expect_made(
+      run_on(owners_machine(6), "posts,18,900,63,63"),
+      "0001.slt  posts           63    38192.0           1292.5",
+    )
   })
 }

@@ -1,6 +1,8 @@
 import random
 import ./changeover { Fault }
-import ./helpers { Run, ToolCount, distances, least_travel_by_choices, model_is_safe, planted_run }
+import ./helpers {
+  Run, ToolCount, distances, least_travel_by_choices, machine_with, model_is_safe, planted_run,
+}
 import ./legacy { Legacy, Setup }
 import ./machine { Length }
 import ./orders { Across, Carton }
@@ -11,8 +13,9 @@ fn order_of(across: Int, width: Length, height: Length) -> Order {
   Order { name: "A", line: 2, cartons: [(Carton { length: 2000, width, height }, across)] }
 }
 
-fn refusal_of(order: Order) -> Text {
-  machine = Machine.parse(example)
+fn refusal_of(order: Order) -> Text { refusal_on(Machine.parse(example), order) }
+
+fn refusal_on(machine: Machine, order: Order) -> Text {
   _ = plan(machine, machine.home, [order]) catch Refusal(e) { return "{e}" }
   "accepted"
 }
@@ -26,6 +29,45 @@ test "a refusal says which order, and why" {
   expect refusal_of(order_of(1, 100, 49.8))
     == "line 2: order A can't be set up: no knife can reach the cut at 1325.1 mm and stay clear of the other tools"
   expect refusal_of(order_of(1, 100, 50)) == "accepted"
+}
+
+// Returns an order of up to three sizes of narrow box, and its lines in whole millimeters.
+fn narrow_order(edit rng: random.Rng, most_across: Int) -> (Order, List<Int>) {
+  var cartons = List<(Carton, Across)>(), lines: List<Int> = [0]
+  for _ in 0..=rng.below(3) {
+    (flap, height) = (1 + rng.below(30), 2 + 2 * rng.below(20))
+    across = 1 + rng.below(most_across)
+    cartons.push((Carton { length: 2000, width: Length(2 * flap), height: Length(height) }, across))
+    for _ in 0..across {
+      for gap in [flap, height, flap] { lines.push(lines[lines.size - 1] + gap) }
+    }
+  }
+
+  left = 1400 - lines[lines.size - 1] / 2
+  (Order { name: "A", line: 2, cartons }, lines.map(line => left + line))
+}
+
+test "on up to eight rails, an order is called crowded just when it is, and is told where" {
+  var rng = random.new(9), crowded = 0
+  for _ in 0..1000 {
+    rail_count = 2 + rng.below(7)
+    spacings = List.filled_by(rail_count, _ => 40 + rng.below(110))
+    machine = Machine.parse(machine_with(spacings.map(spacing => ("KWWKWWKWWKWWK", spacing))))
+    (order, lines) = narrow_order(edit rng, rail_count)
+
+    smallest = spacings.sorted()[0]
+    stretches = lines.map(from => lines.filter(line => from <= line < from + smallest))
+    if stretches.first_where(stretch => stretch.size > rail_count) is some(stretch) {
+      crowded += 1
+      refused = refusal_on(machine, order)
+      expect refused.starts_with("line 2: order A is too crowded")
+      expect refused.contains("from {stretch[0]}.0 mm to {stretch[rail_count]}.0 mm")
+    } else {
+      expect marks_for(machine, order).map(mark => mark.step) == lines.map(line => 10 * line)
+    }
+  }
+
+  expect 250 < crowded < 750  // Each answer is right in at least a quarter of the cases.
 }
 
 test "nothing is returned if the old decoder disagrees" {

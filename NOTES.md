@@ -35,6 +35,10 @@ None.
 - A place exactly halfway between two steps goes to the right one. Two strips of the same box can
   therefore differ by a step, as they can whenever a size isn't a whole number of steps.
 - An order is refused if two of its lines fall on the same step.
+- An order with more lines than the machine has rails, over a stretch shorter than the smallest
+  spacing, is always refused. The stretch is measured between the steps that its lines fall on, since
+  rule 5 would otherwise be broken where rounding makes room. The leftmost such stretch is named,
+  unless the order also needs too many tools, is too wide or has two lines on one step.
 - Spacing is rounded up to whole steps, and reach is rounded inward.
 - Tools on different rails never get in each other's way.
 - Lengths have at most six decimal places, and go up to a kilometer. The file format allows 65,535

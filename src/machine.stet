@@ -37,6 +37,10 @@ pub type Machine {
   pub readonly home: List<Step>,
 }
   claim rails.has_one_spacing_per_rail(@tools)
+  // The tools are listed rail by rail.
+  claim every j in 0..@tools.size {
+    @tools[j].rail < @rail_names.size and every i in 0..j { @tools[i].rail <= @tools[j].rail }
+  }
   // Homing leaves each tool as far to the left as it can go.
   claim rails.is_safe(@tools, @home)
   claim every other: List<Step> {

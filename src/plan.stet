@@ -3,6 +3,7 @@ part proofs/plan
 
 import ./changeover { Changeover, makes_exactly }
 import ./choice
+import ./crowding
 import ./layout { Mark }
 import ./legacy { Legacy, Setup, Step }
 import ./machine { Machine }
@@ -17,6 +18,7 @@ pub type Reason =
   | too_few(kind: Kind, needed: Int, fitted: Int)
   | too_wide
   | too_fine
+  | too_crowded(rail_count: Size, from_mm: Text, to_mm: Text)
   | no_tool(kind: Kind, at_mm: Text)
 
 Refusal is Shown {
@@ -25,6 +27,9 @@ Refusal is Shown {
       :too_few(kind, needed, fitted) => "needs {needed} {kind.plural}, and the machine has {fitted}"
       :too_wide => "is wider than the ribbon"
       :too_fine => "has a flap or a height of less than one machine step"
+      :too_crowded(rail_count, from_mm, to_mm) => {
+        "is too crowded: it has {rail_count + 1} lines from {from_mm} mm to {to_mm} mm, and the machine has {rail_count} {if rail_count == 1 { "rail" } else { "rails" }}"
+      }
       :no_tool(kind, at_mm) => {
         "can't be set up: no {kind.name} can reach the {kind.line} at {at_mm} mm and stay clear of the other tools"
       }
@@ -62,6 +67,13 @@ spec fn cannot_make(machine: Machine, order: Order) -> Bool {
   every setup: Setup { not makes(machine, setup, order) }
 }
 
+spec fn is_crowded(machine: Machine, order: Order) -> Bool {
+  any marks: List<Mark> {
+    asks_for(machine, order, marks)
+      and any first in 0..marks.size { crowding.is_crowded_at(machine, marks, first) }
+  }
+}
+
 spec fn Refusal.is_about(self, order: Order) -> Bool {
   @order == order.name and @line == order.line
 }
@@ -94,7 +106,10 @@ pub spec fn moves_safely(tools: [Tool], checked: Changeover) -> Bool {
 }
 
 fn marks_for(machine: Machine, order: Order) -> List<Mark> {
-  claim if succeeds { asks_for(machine, order, result) }
+  claim if succeeds {
+    asks_for(machine, order, result) and not is_crowded(machine, order)
+  }
+
   claim if fails Refusal(e) { e.is_about(order) and cannot_make(machine, order) }
 
   // This comes first, so that a huge count of strips is never laid out.
@@ -114,12 +129,19 @@ fn marks_for(machine: Machine, order: Order) -> List<Mark> {
     if needed > fitted { fail refusal(order, :too_few(kind, needed, fitted)) }
   }
 
-  layout.marks(machine.ribbon, machine.step_mm, order.strips()) catch e {
+  marks = layout.marks(machine.ribbon, machine.step_mm, order.strips()) catch e {
     fail refusal(order, match e {
       :too_wide => :too_wide
       :too_fine => :too_fine
     })
   }
+
+  if crowding.find(machine, marks) is some(stretch) {
+    (from_mm, to_mm) = (machine.in_mm(stretch.from), machine.in_mm(stretch.to))
+    fail refusal(order, :too_crowded(machine.rail_names.size, from_mm, to_mm))
+  }
+
+  marks
 }
 
 // The files follow on from each other, and each makes its own order's marks.
@@ -172,6 +194,9 @@ pub fn plan(machine: Machine, start: [Step], orders: [Order]) -> List<Changeover
   claim if fails Refusal(e) {
     any order in orders { e.is_about(order) and cannot_make(machine, order) }
   }
+
+  // A run with a crowded order is always refused.
+  claim if orders.any(order => is_crowded(machine, order)) { fails Refusal(_) }
 
   marks = orders.map(order => marks_for(machine, order))
   write_and_check(machine.tools, start, marks) catch choice.Impossible(e) {

@@ -29,6 +29,8 @@ test "a refusal says which order, and why" {
   expect refusal_of(order_of(1, 100, 49.8))
     == "line 2: order A can't be set up: no knife can reach the cut at 1325.1 mm and stay clear of the other tools"
   expect refusal_of(order_of(1, 100, 50)) == "accepted"
+  expect refusal_on(Machine.parse(machine_with([("KWWK", 110)])), order_of(1, 300, 100))
+    == "line 2: order A is too crowded: it has 2 lines from 1350.0 mm to 1450.0 mm, and the machine has 1 rail"
 }
 
 // Returns an order of up to three sizes of narrow box, and its lines in whole millimeters.

@@ -5,6 +5,7 @@ The time is the processor's, so a busy machine matters little.
 """
 import json
 import os
+import random
 import resource
 import shutil
 import subprocess
@@ -18,7 +19,7 @@ UNDECIDED = (
 )
 
 
-def answer(rails, rows):
+def answer(rails, rows, seconds=MAX_SECONDS):
     """Returns the exit code for one order, and its travel if it's made.
 
     A rail is its pattern and its spacing, and a row is its strips, their width and their height.
@@ -45,7 +46,7 @@ def answer(rails, rows):
     done = subprocess.run(
         [os.environ["PROGRAM"], "machine.json", "orders.csv", "--out", "run"],
         capture_output=True, text=True,
-        preexec_fn=lambda: resource.setrlimit(resource.RLIMIT_CPU, (MAX_SECONDS, MAX_SECONDS)),
+        preexec_fn=lambda: resource.setrlimit(resource.RLIMIT_CPU, (seconds, seconds)),
     )
     peak_bytes = 1024 * resource.getrusage(resource.RUSAGE_CHILDREN).ru_maxrss
     assert done.returncode in (0, 1, 5) and peak_bytes <= MAX_BYTES, (rows, done, peak_bytes)
@@ -62,8 +63,36 @@ def answer(rails, rows):
     return done.returncode, None
 
 
+def crowded_case():
+    """Returns five to eight rails of 16 tools, and strips that leave them little room to spare."""
+    count = random.randint(5, 8)
+    patterns = random.choice([
+        ["KWW" * 5 + "K"] * count,
+        ["".join(random.choices("KWW", k=16)) for _ in range(count)],
+        [("W" if rail % 3 else "K") * 16 for rail in range(count)],
+    ])
+    rails = [(pattern, random.randint(50, 150)) for pattern in patterns]
+    gap = sum(spacing for _, spacing in rails) / count**2
+    width, height = round(gap * random.uniform(2, 3)), round(gap * random.uniform(1, 2))
+    return rails, [(min(random.randint(count, 4 * count), 2500 // (width + height)), width, height)]
+
+
 OWNERS_RAIL = ("KWW" * 4 + "K", 110)
 
 # Neither has more lines than rails within the spacing. A better search might settle them.
 assert answer([OWNERS_RAIL] * 6, [(2, 30, 25)]) == (5, None)
 assert answer([OWNERS_RAIL] * 8, [(30, 40, 40)]) == (5, None)
+
+random.seed(1)
+codes = [answer(*crowded_case())[0] for _ in range(6)]
+assert codes == [5, 5, 0, 0, 5, 1], codes
+
+# The limit holds on larger machines too, where each state of the search is larger or slower.
+assert answer([OWNERS_RAIL] * 40, [(40, 5.6, 3.3)], seconds=60) == (5, None)
+assert answer([("KWW" * 100 + "K", 8)] * 6, [(2, 2, 2)], seconds=60) == (5, None)
+
+# These took up to two seconds before there was a limit, so it has to leave them alone.
+apart = [("K" * 16, 75), ("W" * 16, 75), ("W" * 16, 75)] * 2
+assert answer(apart, [(8, 42.8, 24.9), (23, 32.3, 29.8)]) == (0, "79223.0")
+mixed = [("KWW" * 5 + "K", spacing) for spacing in (121, 66, 133, 104, 99)]
+assert answer(mixed, [(2, 71.4, 34.4), (3, 41.5, 25.8), (18, 44.3, 38.7)]) == (1, None)

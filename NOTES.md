@@ -10,9 +10,11 @@ None.
 3. The old decoder finds a lowered knife on every requested cut and a lowered wheel on every
    requested crease, at the nearest whole step, however many orders have gone before.
 4. No other tool touches the cardboard.
-5. An order that the machine can make is never refused.
+5. Exit code 1 means that no safe setup makes the order. Giving up is never passed off as that.
 6. The travel that's reported is the travel that the files cause.
 7. I get all of a run's setup files or none, and an earlier run's are never overwritten.
+8. Every run ends with an answer, and no order makes the search use memory without limit.
+9. A run that's refused or undecided saves nothing.
 
 ## Other rules
 - The file format is the one that legacy/slit.h defines. **Don't send these files to a real machine**
@@ -26,8 +28,12 @@ None.
   changeovers, where that costs no travel.
 - A parked tool is raised, so it may stand over the ribbon.
 - An empty `--out` folder is replaced, which is what keeps rule 7.
-- A machine may have five or more rails.
-- One order that can't be made stops the whole run, and only one such order is named.
+- One order that's impossible or undecided stops the whole run. Only one such order is named, with
+  its own exit code, and it needn't be the first.
+- The search's limit counts work and not time, and each order has its own allowance. Whether an order
+  is undecided depends only on it and the machine. Once a way to make it is found, it's made.
+- On up to eight rails of 16 tools, one order takes at most 10 seconds and 2 GB, whatever its answer.
+  The allowance must still settle any order that an unlimited search settles in two seconds.
 - An order's name can't come back after another order's rows, since that suggests a missorted sheet.
 - Order names that differ only in spacing, in invisible characters or in how an accent is stored are
   the same name. Upper and lower case are different.

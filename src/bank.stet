@@ -146,10 +146,33 @@ fn Bank.has_enough_tools(self, rests: [Rest], marks: [Mark]) -> Bool {
   })
 }
 
-// A search through the ways to make one order's marks.
-pub type Search { marks: List<Mark>, known: Map<(Size, List<Rest>), Bool>, max_known: Int? = none }
+// A unit of work is a look at one tool. These weights were fitted to timings, so that a unit takes
+// about the same time on any machine, and leaves about a byte in memory at most.
+const work_per_rail = 20    // to build a state and look it up
+const work_per_state = 100  // to remember it
 
-pub fn Search.new(marks: [Mark]) -> Search { Search { marks, known: Map() } }
+// The search couldn't tell, with the work that it had left.
+pub data OutOfWork {}
+
+// A search through the ways to make one order's marks.
+pub type Search {
+  marks: List<Mark>,
+  known: Map<(Size, List<Rest>), Bool>,
+  pub readonly work_left: Int,
+  max_known: Int? = none,
+}
+
+pub fn Search.new(marks: [Mark], allowance: Int) -> Search {
+  Search { marks, known: Map(), work_left: allowance }
+}
+
+pub fn Search.is_out_of_work(self) -> Bool { @work_left < 0 }
+
+// The work that's been spent on the states in memory, and that still could be. This never grows, so
+// the allowance limits those states.
+spec fn Search.footprint(self) -> Int {
+  work_per_state * @known.size + max(@work_left + work_per_state, 0)
+}
 
 // The search hasn't been cut short, and each dead end that it remembers is a real one.
 spec fn Search.is_exact(self, bank: Bank) -> Bool {
@@ -161,16 +184,24 @@ spec fn Search.is_exact(self, bank: Bank) -> Bool {
 // right, and from a state that got one, some next tool always leads to another.
 pub fn Search.limit_effort(edit self, states: Size) { @max_known = @known.size + states }
 
-// Whether what's left of the rails can make all of the marks from `at` on.
+// Whether what's left of the rails can make all of the marks from `at` on. A state that's known is
+// answered even when there's no work left, so a way that has been found is never lost.
 pub fn Search.can_finish(edit self, bank: Bank, at: Size, rests: List<Rest>) -> Bool {
+  require at <= @marks.size
+  decreases (@marks.size - at, 1)
   claim @marks == old @marks
-  claim if (old self).is_exact(bank) {
+  claim @footprint() <= (old self).footprint()
+  claim if succeeds and (old self).is_exact(bank) {
     @is_exact(bank) and (result or bank.is_dead_end(rests, @marks, at))
   }
 
   if at == @marks.size { return true }
+  @work_left -= work_per_rail * rests.size
   if @known.get((at, rests)) is some(answer) { return answer }
   if @max_known is some(limit) and @known.size >= limit { return false }
+
+  @work_left -= rests.sum(rest => bank.tools[rest.next..rest.end].size)
+  if @is_out_of_work() { fail OutOfWork {} }
   if not bank.has_enough_tools(rests, @marks[at..]) {
     prove every positions: List<Step> { not bank.finishes(positions, rests, @marks, at) } by {
       if bank.finishes(positions, rests, @marks, at) {
@@ -182,14 +213,18 @@ pub fn Search.can_finish(edit self, bank: Bank, at: Size, rests: List<Rest>) -> 
     return false
   }
 
+  @work_left -= work_per_state
   answer = @try_each_tool(bank, at, rests)
   @known[(at, rests)] = answer
   answer
 }
 
 fn Search.try_each_tool(edit self, bank: Bank, at: Size, rests: List<Rest>) -> Bool {
+  require at < @marks.size
+  decreases (@marks.size - at, 0)
   claim @marks == old @marks
-  claim if (old self).is_exact(bank) {
+  claim @footprint() <= (old self).footprint()
+  claim if succeeds and (old self).is_exact(bank) {
     @is_exact(bank) and (result or bank.is_dead_end(rests, @marks, at))
   }
 
@@ -232,7 +267,8 @@ fn Search.try_each_tool(edit self, bank: Bank, at: Size, rests: List<Rest>) -> B
 // can make them all. Going from the right means that a clash is met at the top of a search, and not
 // once for every way to make the marks that lead up to it.
 pub fn Search.find_impossible(edit self, bank: Bank) -> Mark? {
-  claim if (old self).is_exact(bank) and result is not none {
+  claim @footprint() <= (old self).footprint()
+  claim if succeeds and (old self).is_exact(bank) and result is not none {
     bank.is_dead_end(bank.rails, old @marks, 0)
   }
 

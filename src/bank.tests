@@ -3,7 +3,7 @@ import ./helpers { all_arrangements, covers, crease, cut, rail, small_machine, s
 
 fn first_impossible(tools: [Tool], marks: [Mark]) -> Mark? {
   for bank in split(tools) {
-    var search = Search(bank.share_of(marks))
+    var search = Search(bank.share_of(marks), 1_000_000)
     if search.find_impossible(bank) is some(mark) { return mark }
   }
 

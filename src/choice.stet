@@ -7,7 +7,7 @@
 // Travel so far isn't enough to rank plans by. Fetching a spare tool costs far more than nudging a
 // near one, and may take dozens of orders to pay off. So some plans are kept for how well their
 // tools stand for the coming orders.
-import ./bank { Bank, Rest, Search }
+import ./bank { Bank, OutOfWork, Rest, Search }
 import ./layout { Mark, is_left_to_right }
 import ./legacy { Step }
 import ./outlook { Outlook }
@@ -22,6 +22,11 @@ table Beam | orders_ahead: Size | weight: Int | drafts_kept: Size | plans_kept: 
   far      | 64                 | 4           | 32                | 8
 }
 
+// The work that a search may do to find a way to make one order, or to rule it out. It has to cover
+// any order that takes 2 seconds, and keep eight rails of 16 tools within 10 seconds and 2 GB.
+// test/hard_orders.py holds it to both.
+const usual_allowance = 1_600_000_000
+
 // How many states are explored to find cheaper ways to make an order, once one way is known. Only a
 // crowded order on many rails comes near this.
 const usual_effort = 500_000
@@ -30,6 +35,9 @@ const usual_effort = 500_000
 pub type Jobs = List<Step?>
 
 pub data Impossible { order: Size, mark: Mark }
+
+// The order's allowance ran out before it was found to be possible or impossible.
+pub data Undecided { order: Size }
 
 // No safe positions put the tools over this order's marks.
 pub spec fn is_impossible(tools: [Tool], orders: [List<Mark>], order: Size) -> Bool {
@@ -120,7 +128,8 @@ fn extensions(
 }
 
 // Returns the best ways to follow these plans with one order, best first. A draft is kept only if
-// it can be finished, so narrowing the search never loses an order that's possible.
+// it can be finished, so narrowing the search never loses an order that's possible. Once the
+// order's allowance is used up, just one draft is carried to the end.
 fn draft_order(
   bank: Bank,
   beam: Beam,
@@ -141,13 +150,14 @@ fn draft_order(
     for extension in extensions(bank, beam, outlook, plans, drafts, mark) {
       draft = drafts[extension.draft]
       rests = bank.after_taking(draft.rests, extension.tool, mark)
-      if not search.can_finish(bank, at + 1, rests) { continue }
+      is_way_on = search.can_finish(bank, at + 1, rests) catch OutOfWork(_) { false }
+      if not is_way_on { continue }
 
       choice = Choice { ..draft.choice, tools: draft.choice.tools + [extension.tool] }
       rest = draft.rests[extension.rail]
       positions = moved(bank.tools, draft.positions, rest, extension.tool, mark.step)
       longer.push(Draft { choice, rests, positions, travel: extension.travel })
-      if longer.size == beam.drafts_kept { break }
+      if longer.size == beam.drafts_kept or search.is_out_of_work() { break }
     }
 
     drafts = longer
@@ -185,12 +195,15 @@ fn best_drafts(
   kept
 }
 
-// Fills in the jobs of one bank's tools.
+// Fills in the jobs of one bank's tools, and takes the work of deciding each order from its
+// allowance. Looking for cheaper ways may use what's left, but isn't taken from it, so that whether
+// an order is decided doesn't depend on the orders around it.
 fn assign_bank(
   bank: Bank,
   start: [Step],
   orders: [List<Mark>],
   effort: Size,
+  edit allowances: List<Int>,
   edit jobs: List<Jobs>,
 ) {
   claim if fails Impossible(e) { is_impossible(bank.tools, orders, e.order) }
@@ -198,9 +211,11 @@ fn assign_bank(
   var plans: List<Plan> = [Plan { positions: start, travel: 0 }], history = List<List<Choice>>()
   shares = orders.map(marks => bank.share_of(marks))
   for order, marks in shares {
-    var search = Search(marks)
-    if search.find_impossible(bank) is some(mark) { fail Impossible { order, mark } }
+    var search = Search(marks, allowances[order])
+    impossible = search.find_impossible(bank) catch OutOfWork(_) { fail Undecided { order } }
+    if impossible is some(mark) { fail Impossible { order, mark } }
 
+    allowances[order] = search.work_left
     search.limit_effort(effort)
     drafts = best_drafts(bank, edit search, plans, shares[order..])
     plans = drafts.map(draft => Plan { positions: draft.positions, travel: draft.travel })
@@ -221,11 +236,17 @@ pub fn assign(
   start: [Step],
   orders: [List<Mark>],
   effort: Size = usual_effort,
+  allowance: Int = usual_allowance,
 ) -> List<Jobs> {
   proved require has_one_spacing_per_rail(tools)
+  claim terminates
   claim if fails Impossible(e) { is_impossible(tools, orders, e.order) }
 
   var jobs = List.filled<Jobs>(orders.size, List.filled(tools.size, none))
-  for each_bank in bank.split(tools) { assign_bank(each_bank, start, orders, effort, edit jobs) }
+  var allowances = List.filled(orders.size, allowance)
+  for each_bank in bank.split(tools) {
+    assign_bank(each_bank, start, orders, effort, edit allowances, edit jobs)
+  }
+
   jobs
 }

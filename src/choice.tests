@@ -1,13 +1,17 @@
 import random
 import ./helpers {
-  Run, ToolCount, crease, cut, distances, least_travel, least_travel_by_choices, planted_run, rail,
-  small_run,
+  Run, ToolCount, all_arrangements, covers, crease, cut, distances, least_travel,
+  least_travel_by_choices, planted_run, rail, small_machine, small_order, small_run,
 }
 
 // Also checks that the jobs are the orders' marks.
-fn travel_when_pushed(run: Run, effort: Size = usual_effort) -> Int {
+fn travel_when_pushed(
+  run: Run,
+  effort: Size = usual_effort,
+  allowance: Int = usual_allowance,
+) -> Int {
   var positions = copy run.start, travel = 0
-  for order, jobs in assign(run.tools, run.start, run.orders, effort) {
+  for order, jobs in assign(run.tools, run.start, run.orders, effort, allowance) {
     var made = List<Mark>()
     for at, job in jobs {
       if job is some(step) { made.push(Mark { kind: run.tools[at].kind, step }) }
@@ -95,6 +99,69 @@ test "a large machine's orders get their tools, with any effort" (seed: u32, cou
   var rng = random.new(seed)
   run = planted_run(edit rng, count, 3)
   _ = travel_when_pushed(run, effort: rng.below(50))
+}
+
+// The work that it takes to decide an order, over all of the banks.
+fn work_to_decide(tools: [Tool], marks: [Mark]) -> Int {
+  bank.split(tools).sum(each_bank => {
+    var search = Search(each_bank.share_of(marks), usual_allowance)
+    _ = search.find_impossible(each_bank) catch _ { panic("a test's orders are easy") }
+    usual_allowance - search.work_left
+  })
+}
+
+type Answer = made | impossible | undecided
+
+fn answer(run: Run, allowance: Int) -> Answer {
+  _ = travel_when_pushed(run, allowance: allowance) catch e {
+    return match e {
+      Impossible(_) => :impossible
+      Undecided(_) => :undecided
+    }
+  }
+
+  :made
+}
+
+test "with any allowance an order is undecided or gets the true answer, and more never hurts" {
+  var rng = random.new(10), given_up = 0
+  for _ in 0..150 {
+    tools = small_machine(edit rng)
+    arrangements = all_arrangements(tools)
+    marks = small_order(edit rng)
+    is_possible = arrangements.any(positions => covers(tools, positions, marks))
+    truth: Answer = if is_possible { :made } else { :impossible }
+
+    run = Run { tools, start: arrangements[0], orders: [marks] }
+    answers = List.filled_by(100, at => answer(run, 50 * at))
+    first = answers.find(truth) else panic("the largest allowance is enough")
+    expect answers[..first].all(found => found is :undecided)
+    expect answers[first..].all(found => found == truth)
+    given_up += first
+  }
+
+  expect given_up > 150
+}
+
+// No work is left over for the hardest order's drafts, and the run as a whole takes far more.
+test "each order has its own allowance, and one that's found is made" (
+  seed: u32,
+  count: ToolCount,
+) {
+  var rng = random.new(seed)
+  run = planted_run(edit rng, count, 8)
+  needs = run.orders.map(marks => work_to_decide(run.tools, marks))
+  expect answer(run, needs.sorted()[7]) == :made
+}
+
+test "knives and wheels share an order's allowance, and the order that's undecided is named" {
+  tools = rail(0, "KKK", 10, 100) + rail(1, "WWW", 10, 100)
+  (cuts, creases) = ([cut(10), cut(30), cut(50)], [crease(60), crease(70), crease(80)])
+  orders: List<List<Mark>> = [cuts, creases, cuts[..] + creases]
+  allowance = work_to_decide(tools, cuts)
+  expect assign(tools, [0, 10, 20, 0, 10, 20], orders, allowance: allowance) fails Undecided {
+    order: 2,
+  }
 }
 
 // Returns two cuts that one rail can make, in the middle of its 1,000 steps.

@@ -41,6 +41,7 @@ table Trouble      | exit_code: u8 {
   bad_input        | 2
   lost_output      | 3
   failed_check     | 4
+  undecided_order  | 5
 }
 
 type Failure { trouble: Trouble, message: LogLine }
@@ -100,6 +101,14 @@ fn write_setups(options: Options) {
     }
   }
 
+  // Exit code 1 is only for an order that the plan refused, and never for one that it gave up on.
+  claim if fails Failure(e) {
+    (e.trouble is :impossible_order) == (plan.plan failed plan.Refusal(_))
+      and (e.trouble is :undecided_order) == (plan.plan failed plan.Undecided(_))
+  }
+
+  claim if plan.plan failed _ { fails and save never called }
+
   machine = read(options.machine, text => Machine.parse(text))
   lineup = read(options.orders, text => orders.parse(text))
   start = starting_positions(options, machine)
@@ -107,6 +116,9 @@ fn write_setups(options: Options) {
     fail match e {
       plan.Refusal(refusal) => {
         Failure { trouble: :impossible_order, message: "{options.orders}: {refusal}" }
+      }
+      plan.Undecided(undecided) => {
+        Failure { trouble: :undecided_order, message: "{options.orders}: {undecided}" }
       }
       changeover.Fault(fault) => {
         Failure { trouble: :failed_check, message: "a setup failed its check: {fault}" }

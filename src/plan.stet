@@ -39,6 +39,15 @@ Refusal is Shown {
   }
 }
 
+// Unlike a Refusal, this says nothing about whether the order can be made.
+pub data Undecided { order: Text, line: Size }
+
+Undecided is Shown {
+  fn text(self) -> LogLine {
+    "line {@line}: order {@order} is undecided: the search reached its limit before it could tell whether the order fits, so try fewer or wider strips"
+  }
+}
+
 fn refusal(order: Order, reason: Reason) -> Refusal {
   Refusal { order: order.name, line: order.line, reason }
 }
@@ -180,7 +189,8 @@ fn write_and_check(tools: [Tool], start: [Step], marks: [List<Mark>]) -> List<Ch
   run
 }
 
-// Returns the changeover into each order. Fails with a Refusal if any order can't be made.
+// Returns the changeover into each order. Fails with a Refusal for an order that can't be made, or
+// with Undecided for one that the search gave up on.
 pub fn plan(machine: Machine, start: [Step], orders: [Order]) -> List<Changeover> {
   proved require is_safe(machine.tools, start)
   claim if succeeds { carries_out(result, machine, start, orders) }
@@ -199,7 +209,15 @@ pub fn plan(machine: Machine, start: [Step], orders: [Order]) -> List<Changeover
   claim if orders.any(order => is_crowded(machine, order)) { fails Refusal(_) }
 
   marks = orders.map(order => marks_for(machine, order))
-  write_and_check(machine.tools, start, marks) catch choice.Impossible(e) {
-    fail refusal(orders[e.order], :no_tool(e.mark.kind, machine.in_mm(e.mark.step)))
+  write_and_check(machine.tools, start, marks) catch failure {
+    match failure {
+      choice.Impossible(e) => {
+        fail refusal(orders[e.order], :no_tool(e.mark.kind, machine.in_mm(e.mark.step)))
+      }
+      choice.Undecided(e) => {
+        fail Undecided { order: orders[e.order].name, line: orders[e.order].line }
+      }
+      changeover.Fault(fault) => fail fault
+    }
   }
 }

@@ -91,6 +91,9 @@ assert codes == [5, 5, 0, 0, 5, 1], codes
 assert answer([OWNERS_RAIL] * 40, [(40, 5.6, 3.3)], seconds=60) == (5, None)
 assert answer([("KWW" * 100 + "K", 8)] * 6, [(2, 2, 2)], seconds=60) == (5, None)
 
+# A way to make this one is found, and then the allowance runs out in looking for cheaper ones.
+assert answer([OWNERS_RAIL] * 300, [(100, 0.8, 0.35)], seconds=60)[0] == 0
+
 # These took up to two seconds before there was a limit, so it has to leave them alone.
 apart = [("K" * 16, 75), ("W" * 16, 75), ("W" * 16, 75)] * 2
 assert answer(apart, [(8, 42.8, 24.9), (23, 32.3, 29.8)]) == (0, "79223.0")

@@ -16,7 +16,8 @@ pub spec fn covers_safely(tools: [Tool], positions: [Step], marks: [Mark]) -> Bo
 }
 
 // What's left of a rail: its tools from `next` up to `end`. The first can't stand left of `limit`.
-pub data Rest { next: Size, end: Size, limit: Int }
+// A search holds millions of these, so they're no wider than a setup file's counts need.
+pub data Rest { next: u16, end: u16, limit: u32 }
 
 // A set of rails that shares no work with the other rails, and so can be planned by itself.
 pub type Bank {
@@ -99,7 +100,10 @@ fn Bank.new(tools: [Tool], kinds: [Kind]) -> Bank {
 
     end = at + 1
     if end < tools.size and tools[end].rail == tool.rail { continue }
-    if kinds.has(tool.kind) { whole_rails.push(Rest { next, end, limit: 0 }) }
+    if kinds.has(tool.kind) {
+      whole_rails.push(Rest { next: u16(next), end: u16(end), limit: 0 })
+    }
+
     next = end
   }
 
@@ -135,7 +139,7 @@ pub fn Bank.after_taking(self, rests: [Rest], tool: Size, mark: Mark) -> List<Re
 
     // Rails that are used up are all alike, wherever their last tool stands.
     limit = if tool + 1 == rest.end { 0 } else { mark.step + @tools[tool].spacing }
-    Rest { next: tool + 1, end: rest.end, limit }
+    Rest { next: u16(tool + 1), end: rest.end, limit: u32(limit) }
   })
 }
 
@@ -147,7 +151,7 @@ fn Bank.has_enough_tools(self, rests: [Rest], marks: [Mark]) -> Bool {
 }
 
 // A unit of work is a look at one tool. These weights were fitted to timings, so that a unit takes
-// about the same time on any machine, and leaves about a byte in memory at most.
+// about the same time whatever the rails and tools, and leaves less than a byte in memory.
 const work_per_rail = 20    // to build a state and look it up
 const work_per_state = 100  // to remember it
 

@@ -59,7 +59,7 @@ data Extension { draft: Size, rail: Size, tool: Size, travel: Int, rank: Int }
 
 // The travel of the tools that have to be pushed right, to start at the rest's limit.
 fn push_travel(tools: [Tool], positions: [Step], rest: Rest) -> Int {
-  var travel = 0, limit = rest.limit
+  var travel = 0, limit = Int(rest.limit)
   for tool in rest.next..rest.end {
     if positions[tool] >= limit { break }
     travel += limit - positions[tool]
@@ -79,7 +79,8 @@ fn rest_travel(tools: [Tool], positions: [Step], rest: Rest, tool: Size, step: S
     travel += max(0, max(low - positions[skipped], positions[skipped] - high))
   }
 
-  travel + push_travel(tools, positions, Rest { ..rest, next: tool + 1, limit: step + spacing })
+  later = Rest { ..rest, next: u16(tool + 1), limit: u32(step + spacing) }
+  travel + push_travel(tools, positions, later)
 }
 
 // Returns where the tools are once this one has gone to the step, and pushed the rest's others

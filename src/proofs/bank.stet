@@ -17,9 +17,9 @@ spec fn Bank.rules_out(self, rests: [Rest], marks: [Mark], at: Int, first: Int, 
 spec fn rest_after(tools: [Tool], rest: Rest, tool: Int, mark: Mark) -> Rest {
   if not (rest.next <= tool < rest.end and tool < tools.size) { return rest }
   Rest {
-    next: tool + 1,
+    next: u16(tool + 1),
     end: rest.end,
-    limit: if tool + 1 == rest.end { 0 } else { mark.step + tools[tool].spacing },
+    limit: if tool + 1 == rest.end { 0 } else { u32(mark.step + tools[tool].spacing) },
   }
 }
 

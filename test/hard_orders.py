@@ -14,15 +14,16 @@ from pathlib import Path
 MAX_SECONDS = 10
 MAX_BYTES = 2_000_000_000
 UNDECIDED = (
-    "slitter: orders.csv: line 2: order hard is undecided: the search reached its limit before it"
+    "slitter: orders.csv: line {}: order hard is undecided: the search reached its limit before it"
     " could tell whether the order fits, so try fewer or wider strips\n"
 )
 
 
-def answer(rails, rows, seconds=MAX_SECONDS):
+def answer(rails, rows, seconds=MAX_SECONDS, earlier=()):
     """Returns the exit code for one order, and its travel if it's made.
 
     A rail is its pattern and its spacing, and a row is its strips, their width and their height.
+    `earlier` is lines of CSV for the orders that come before it.
     """
     Path("machine.json").write_text(json.dumps({
         "step_mm": 0.1,
@@ -40,6 +41,7 @@ def answer(rails, rows, seconds=MAX_SECONDS):
     }))
     Path("orders.csv").write_text(
         "order,across,length_mm,width_mm,height_mm\n"
+        + "".join(f"{line}\n" for line in earlier)
         + "".join(f"hard,{across},900,{width},{height}\n" for across, width, height in rows)
     )
 
@@ -56,10 +58,11 @@ def answer(rails, rows, seconds=MAX_SECONDS):
         return 0, done.stdout.split()[-1]
 
     assert done.stdout == "" and not Path("run").exists()
+    line = 2 + len(earlier)
     if done.returncode == 5:
-        assert done.stderr == UNDECIDED, done.stderr
+        assert done.stderr == UNDECIDED.format(line), done.stderr
     else:
-        assert "line 2: order hard" in done.stderr and "undecided" not in done.stderr
+        assert f"line {line}: order hard" in done.stderr and "undecided" not in done.stderr
     return done.returncode, None
 
 
@@ -80,7 +83,7 @@ def crowded_case():
 OWNERS_RAIL = ("KWW" * 4 + "K", 110)
 
 # Neither has more lines than rails within the spacing. A better search might settle them.
-assert answer([OWNERS_RAIL] * 6, [(2, 30, 25)]) == (5, None)
+assert answer([OWNERS_RAIL] * 6, [(2, 30, 25)], earlier=["wine,3,330,250,340"]) == (5, None)
 assert answer([OWNERS_RAIL] * 8, [(30, 40, 40)]) == (5, None)
 
 random.seed(1)

@@ -39,6 +39,22 @@ left as it can go. To start where an earlier run ended, or after one of its setu
 | 2 | An option or an input file is wrong. Nothing is saved. |
 | 3 | The folder couldn't be saved, or the table couldn't be printed. |
 | 4 | A file failed its check, which is a bug. Nothing is saved. |
+| 5 | One of the orders is undecided: it may or may not fit. Try fewer or wider strips. Nothing is saved. |
+
+## Crowded orders
+
+An order with more lines than the machine has rails, over a stretch shorter than the smallest
+spacing, is refused at once, and the message gives the stretch.
+
+Whether any other order fits takes a search, which has a limit. It counts work and not time, so the
+same input always gets the same answer. Each order has its own allowance, which is enough to try
+some five million partial setups on six rails of 13 tools. If that runs out before a way is found or
+ruled out, the order is undecided. Once a way is found, the order is made, though it may need more
+travel if there's no allowance left to look for cheaper ways.
+
+On up to eight rails of 16 tools, one order takes at most 10 seconds and 2 GB. Of some 300 crowded ones
+that were drawn, the worst took about 6 seconds and 0.7 GB. Larger machines have the same allowance,
+but may take longer.
 
 ## The inputs
 
@@ -56,7 +72,7 @@ A flap is half of the box's shorter side. The strips are centered on the ribbon.
 
 The proofs start from the rows and fields that were read from the input files. They end at the run
 that's handed over to be saved, and they take the C decoder's word for what a file does. None of
-them says that the program finishes, or that it doesn't crash.
+them says that the program doesn't crash, or how long it takes.
 
 **Proved**
 - The tools are those in the machine's file, in its order. Their spacing and reach are rounded to
@@ -69,6 +85,11 @@ them says that the program finishes, or that it doesn't crash.
   to its exact place.
 - An order is only refused if no safe setup at all has tools on those steps, or its strips are wider
   than the ribbon, or two of its lines fall on one step. That holds for a machine of any size.
+  Giving up on an order is never reported as a refusal, and neither one saves anything.
+- A run is always refused if one of its orders has more lines than there are rails, on steps that
+  span less than the smallest spacing.
+- The choice of tools always comes to an end, and a search remembers no more partial setups than its
+  allowance pays for.
 - The planned positions keep each rail's tools in order, at their spacing and within their reach,
   and put each chosen tool on its mark.
 - That order and spacing also hold on the way from one planned setup to the next, whether the tools
@@ -81,9 +102,11 @@ creases, and no other tool lowered. It's proved that a run is only saved if it h
 order, in sequence, and each has passed this check against its own order's boxes.
 
 **Only tested**
-- An order that isn't refused does get its file, with no crash and no failed check. This is tried on
-  drawn machines of up to 24 tools, with orders that are known to be possible.
-- The reason that a refusal gives.
+- An order that's neither refused nor undecided does get its file, with no crash and no failed check.
+  This is tried on drawn machines of up to 24 tools, with orders that are known to be possible.
+- An order is only undecided if its own allowance ran out before a way to make it was found.
+- The limits of 10 seconds and 2 GB.
+- The reason that a refusal gives, the order that's named as undecided, and the exit codes' numbers.
 - Reading JSON and CSV, gathering rows into orders, and the C code.
 - Writing the reports, and that positions.csv reads back as it was written.
 - The new writer's bytes are the same as the old one's.
@@ -107,8 +130,3 @@ least. In 60 long runs of two boxes taking turns on the example, the worst neede
 each box had kept the best tools for it, and the average 2% more.
 
 10,000 orders on the example's 19 tools take about 15 seconds.
-
-**A crowded order on many rails may never get an answer.** Deciding whether an order fits is a full
-search. On three or four rails, thousands of drawn orders of up to 20 narrow strips took at most 2
-seconds each. On five, some were still running after 8 seconds, and on six, some used 8 GB within a
-minute. If memory runs out, the program stops with exit code 102 or is killed, and nothing is saved.

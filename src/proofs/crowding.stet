@@ -24,10 +24,6 @@ proof fn is_not_crowded(machine: Machine, positions: [Step], marks: [Mark], firs
 
   if not is_crowded_at(machine, marks, first) { return }
   end = first + machine.rail_names.size + 1
-  prove every at in first..end {
-    0 <= tool_on(positions, marks, at) < machine.tools.size
-      and positions[tool_on(positions, marks, at)] == marks[at].step
-  }
 
   prove every j in first..end {
     every i in first..j {

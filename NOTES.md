@@ -1,7 +1,9 @@
 # Notes
 
 ## Open questions about the spec
-None.
+- **Must a crowded order's message give the stretch even if it has another fault?** I assume not. An
+  order that also needs too many tools, is too wide or has two lines on one step is refused for that,
+  with exit code 1, before its lines have places.
 
 ## Rules that must always hold
 1. Tools on one rail keep their order and their minimum spacing, during a changeover as well as
@@ -43,8 +45,7 @@ None.
 - An order is refused if two of its lines fall on the same step.
 - An order with more lines than the machine has rails, over a stretch shorter than the smallest
   spacing, is always refused. The stretch is measured between the steps that its lines fall on, since
-  rule 5 would otherwise be broken where rounding makes room. The leftmost such stretch is named,
-  unless the order also needs too many tools, is too wide or has two lines on one step.
+  rule 5 would otherwise be broken where rounding makes room. The leftmost such stretch is named.
 - Spacing is rounded up to whole steps, and reach is rounded inward.
 - Tools on different rails never get in each other's way.
 - Lengths have at most six decimal places, and go up to a kilometer. The file format allows 65,535

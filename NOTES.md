@@ -1,9 +1,11 @@
 # Notes
 
 ## Open questions about the spec
-- **Must a crowded order's message give the stretch even if it has another fault?** I assume not. An
-  order that also needs too many tools, is too wide or has two lines on one step is refused for that,
-  with exit code 1, before its lines have places.
+- **Are two board names the same if they only differ in spacing?** I assume so, as for order names,
+  since a cell's outer spaces are dropped and it could otherwise pick the wrong board. So a machine
+  can't list both `C` and `C `.
+- **Must the message say "panel" if the order also needs too many tools or is too wide?** I assume
+  not. It's refused for that, with exit code 1, before its lines have places.
 
 ## Rules that must always hold
 1. Tools on one rail keep their order and their minimum spacing, during a changeover as well as
@@ -17,12 +19,23 @@
 7. I get all of a run's setup files or none, and an earlier run's are never overwritten.
 8. Every run ends with an answer, and no order makes the search use memory without limit.
 9. A run that's refused or undecided saves nothing.
+10. Every strip gets exactly the creases that its row and board ask for. No wheel touches a plain
+    sheet.
+11. strips.csv says what the setup files really make.
 
 ## Other rules
 - The file format is the one that legacy/slit.h defines. **Don't send these files to a real machine**
   until its own decoder has taken the place of legacy/slit.c.
-- Every box is a regular slotted carton. Dimensions are from crease to crease, with no allowance for
-  the board's thickness.
+- A row gives either its panels, or a regular slotted carton's length, width and height. Anything
+  else, or an empty or zero panel, is refused with exit code 2 and the row's line.
+- A carton that names a board is given by its inside sizes, and gets that board's allowances. Any
+  other size is from line to line, and is never adjusted.
+- A board needs both allowances, which may be zero but not negative. Its name is unique and not blank.
+- An order's rows all name the same board, or all name none. The first row that differs, or names an
+  unknown board, is refused with exit code 2 and its line. If the machine lists no boards, the column
+  is ignored.
+- A row of the orders whose cells are all empty or spaces is skipped, however many cells it has, and
+  even above the header. Line numbers still count it.
 - An order goes in the middle of the ribbon, with a knife on both outer edges, even if that leaves no
   trim. It's never shifted or rearranged to make it fit.
 - Little total travel comes first, even if planning is slower for it. It needn't be the very least,
@@ -38,14 +51,18 @@
   The allowance must still settle any order that an unlimited search settles in two seconds.
 - An order's name can't come back after another order's rows, since that suggests a missorted sheet.
 - Order names that differ only in spacing, in invisible characters or in how an accent is stored are
-  the same name. Upper and lower case are different.
+  the same name, and so are board names. Upper and lower case are different. strips.csv spells a
+  board as the machine does.
 - Other columns in the orders are ignored, but an unknown field in the machine is an error.
 - A place exactly halfway between two steps goes to the right one. Two strips of the same box can
   therefore differ by a step, as they can whenever a size isn't a whole number of steps.
-- An order is refused if two of its lines fall on the same step.
+- An order is refused if two of its lines fall on the same step. If any of its rows gives panels,
+  the message says "panel".
+- An order needs a wheel for each crease, so a machine without wheels can run plain sheets.
 - An order with more lines than the machine has rails, over a stretch shorter than the smallest
   spacing, is always refused. The stretch is measured between the steps that its lines fall on, since
   rule 5 would otherwise be broken where rounding makes room. The leftmost such stretch is named.
+  A crowded order that has another fault may be refused for either.
 - Spacing is rounded up to whole steps, and reach is rounded inward.
 - Tools on different rails never get in each other's way.
 - Lengths have at most six decimal places, and go up to a kilometer. The file format allows 65,535

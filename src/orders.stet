@@ -39,8 +39,24 @@ fn as_seen(name: Str) -> Text {
   unicode.words(unicode.nfc(visible)).join(" ")
 }
 
+// Empties the lines of each row that shows nothing, so that a reader skips them but counts them. It
+// would otherwise stop at a blank row that has more or fewer cells than the header.
+fn clear_blank_rows(text: Str) -> Text {
+  var lines = text.split('\n').list(), reader = csv.reader(text, ',')
+
+  // A row that isn't valid CSV is left for `parse` to report, after any fault above it.
+  while reader.next() catch csv.ParseError(_) { false } {
+    if not reader.row.all(cell => as_seen(cell).is_empty()) { continue }
+    breaks = reader.row.sum(cell => cell.count("\n"))
+    for line in reader.line..=reader.line + breaks { lines[line - 1] = "" }
+  }
+
+  lines.join("\n")
+}
+
 pub fn parse(text: Str) -> List<Order> {
-  var reader = csv.named_reader(text, ','), orders = List<Order>(), names = Set<Text>()
+  sheet = clear_blank_rows(text)
+  var reader = csv.named_reader(sheet, ','), orders = List<Order>(), names = Set<Text>()
   while reader.next() {
     row = reader.decode<Row>(csv.RecordOptions { trim_cells: true })
     name = as_seen(row.order)

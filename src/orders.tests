@@ -103,3 +103,25 @@ test "names that look different are different orders" {
   other = each("cafe 12", "Caf\u{e9} 12", "caf\u{e9}12", "caf\u{e9} 1\u{b2}", "caf\u{e9} 012")
   expect parse("{header}{each(lookalikes[..5])},1,2,2,2\n{other},1,2,2,2\n").size == 2
 }
+
+test "a blank row is skipped wherever it is, and still counts as a line" {
+  blank = each(",,,,", " , ,\t,,", "   ", ",,", ",,,,,,, ", `""," "`, "\u{a0},,,,")
+  end = each("\n", "\r\n")
+  rows = [blank, header.trim(), blank, "A,1,2,2,2", blank, "A,2,2,2,2", "B,1,2,2,2", blank]
+  orders = parse(each("", "\u{feff}") + rows.join(end) + each("", end))
+  expect orders.map(order => (order.name, order.line, order.strip_count()))
+    == [("A", 4, 3), ("B", 7, 1)]
+}
+
+expect parse("{header},,,,\n") fails Problem.no_orders
+expect parse("{header}\" \n\",,,,\nA,1,2,2,2\n")[0].line == 4
+
+test "a row that isn't blank is never skipped" {
+  expect parse("note,{header}late,,,,,\n") fails csv.RecordError { line: 2, .. }
+  expect parse("{header},,\nA,1\n") fails csv.ParseError { line: 3, kind: :wrong_cell_count }
+  expect parse("{header}A,1,2,2,2\n,\"\n") fails csv.ParseError { kind: :unclosed_quote, .. }
+}
+
+test "a line of commas inside a name isn't a blank row" {
+  expect parse("{header}\"A\r\n,,\r\nB\",1,2,2,2\n")[0].name == "A\r\n,,\r\nB"
+}

@@ -1,7 +1,12 @@
+import ./helpers { crease, cut }
+import ./orders { Carton }
+
 const ribbon = Ribbon { from_mm: 100, to_mm: 1100 }
 
-fn steps(step_mm: Length, strips: [Carton]) -> List<Step> {
-  marks(ribbon, step_mm, strips).map(mark => mark.step)
+fn strips_of(cartons: [Carton]) -> List<Strip> { cartons.map(carton => Strip.carton(carton)) }
+
+fn steps(step_mm: Length, cartons: [Carton]) -> List<Step> {
+  marks(ribbon, step_mm, strips_of(cartons)).map(mark => mark.step)
 }
 
 test "two strips are centered, and share a cut" {
@@ -11,7 +16,7 @@ test "two strips are centered, and share a cut" {
   ]
 
   expect steps(1, strips) == [350, 450, 600, 700, 750, 800, 850]
-  expect marks(ribbon, 1, strips).map(mark => mark.kind)
+  expect marks(ribbon, 1, strips_of(strips)).map(mark => mark.kind)
     == [:knife, :wheel, :wheel, :knife, :wheel, :wheel, :knife]
 }
 
@@ -37,4 +42,37 @@ test "a panel that rounds to nothing is refused" {
 test "a panel of less than a step is made if its lines still round apart" {
   expect steps(1, [Carton { length: 100.6, width: 100.6, height: 1 }]) == [549, 600, 601, 651]
   expect steps(1, [Carton { length: 1, width: 1, height: 100.4 }]) == [549, 550, 650, 651]
+}
+
+test "plain sheets have cuts and no creases" {
+  expect marks(ribbon, 1, [:panels([300]), :panels([100])]) == [cut(400), cut(700), cut(800)]
+}
+
+test "strips of every kind are centered together, and lie the same way round" {
+  half_slotted = Strip.panels([50, 150])
+  carton = Strip.carton(Carton { length: 400, width: 200, height: 150 })
+  expect marks(ribbon, 1, [half_slotted, half_slotted, :panels([50]), carton]) == [
+    cut(200),
+    crease(250),
+    cut(400),
+    crease(450),
+    cut(600),
+    cut(650),
+    crease(750),
+    crease(900),
+    cut(1000),
+  ]
+}
+
+test "rounding doesn't add up across a strip's panels" {
+  found = marks(ribbon, 1, [:panels(List.filled<Length>(50, 10.4))])
+  expect found[0] == cut(340) and found[25] == crease(600) and found[50] == cut(860)
+}
+
+test "panels may fill the ribbon, and can't put two lines on one step" {
+  expect marks(ribbon, 1, [:panels([400, 600])]) == [cut(100), crease(500), cut(1100)]
+  expect marks(ribbon, 1, [:panels([400, 600.000001])]) fails Problem.too_wide
+  expect marks(ribbon, 1, [
+    :panels(each([0.4], [0.4, 99.6], [100, 0.4, 100])),
+  ]) fails Problem.too_fine
 }

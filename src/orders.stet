@@ -7,11 +7,16 @@ import ./machine { Length, Name }
 // A regular slotted carton.
 pub data Carton { length: Length, width: Length, height: Length }
 
+// A strip's panels from left to right, with a crease between each two. One alone is a plain sheet.
+pub type Panels = List<Length> where it.size > 0
+
+pub type Strip = carton(Carton) | panels(Panels)
+
 // Each strip needs a knife, so no machine has room for more than this.
 pub type Across = Int where 1 <= it <= max_tools
 
-// The cartons are listed from left to right, each with its number of strips.
-pub data Order { name: Text, line: Size, cartons: List<(Carton, Across)> }
+// The rows are listed from left to right, each with its number of strips.
+pub data Order { name: Text, line: Size, rows: List<(Strip, Across)> }
 
 data Row { order: Name, across: Across, length_mm: Length, width_mm: Length, height_mm: Length }
 
@@ -64,32 +69,45 @@ pub fn parse(text: Str) -> List<Order> {
       // A sheet that was sorted by another column would otherwise run as parts of orders.
       if names.has(name) { fail Problem.split_order(row.order, reader.line) }
       names.add(name)
-      orders.push(Order { name: row.order, line: reader.line, cartons: [] })
+      orders.push(Order { name: row.order, line: reader.line, rows: [] })
     }
 
     carton = Carton { length: row.length_mm, width: row.width_mm, height: row.height_mm }
-    orders[orders.size - 1].cartons.push((carton, row.across))
+    orders[orders.size - 1].rows.push((:carton(carton), row.across))
   }
 
   if orders.is_empty() { fail Problem.no_orders }
   orders
 }
 
-// Each row's carton, as many times as it runs across, after those of the rows above it.
-pub spec fn side_by_side(cartons: [(Carton, Across)]) -> [Carton] {
-  (carton, across) = cartons.last() else return []
-  side_by_side(cartons[..cartons.size - 1]) + range_list(0, across).map(_ => carton)
+// Each row's strip, as many times as it runs across, after those of the rows above it.
+pub spec fn side_by_side(rows: [(Strip, Across)]) -> [Strip] {
+  (strip, across) = rows.last() else return []
+  side_by_side(rows[..rows.size - 1]) + range_list(0, across).map(_ => strip)
 }
 
 pub fn Order.strip_count(self) -> Int {
-  claim result == side_by_side(@cartons).size
+  claim result == side_by_side(@rows).size
 
-  @cartons.sum(((_, across)) => across)
+  @rows.sum(((_, across)) => across)
 }
 
-// Returns the carton that each strip becomes, from left to right.
-pub fn Order.strips(self) -> List<Carton> {
-  claim result == side_by_side(@cartons)
+pub fn Strip.crease_count(self) -> Size {
+  match self {
+    :carton(_) => 2
+    :panels(lengths) => lengths.size - 1
+  }
+}
 
-  @cartons.flat_map(((carton, across)) => List.filled(across, carton))
+pub fn Order.crease_count(self) -> Int {
+  claim result == side_by_side(@rows).sum(strip => strip.crease_count())
+
+  @rows.sum(((strip, across)) => across * strip.crease_count())
+}
+
+// Returns the strips from left to right.
+pub fn Order.strips(self) -> List<Strip> {
+  claim result == side_by_side(@rows)
+
+  @rows.flat_map(((strip, across)) => List.filled(across, strip))
 }

@@ -8,12 +8,12 @@ test "rows with one name run side by side" {
   small = Carton { length: 200, width: 100, height: 50 }
   expect orders.map(order => (order.name, order.line, order.strip_count()))
     == [("A", 2, 3), ("B", 5, 1)]
-  expect orders[0].strips() == [large, large, small]
+  expect orders[0].strips() == [:carton(large), :carton(large), :carton(small)]
 }
 
 test "columns may be in any order, and others are ignored" {
   orders = parse("height_mm,customer,width_mm,length_mm,across,order\r\n1,Ann,2,3,1,A\r\n")
-  expect orders[0].strips() == [Carton { length: 3, width: 2, height: 1 }]
+  expect orders[0].strips() == [:carton(Carton { length: 3, width: 2, height: 1 })]
 }
 
 test "an order's rows have to be together" {
@@ -67,7 +67,7 @@ test "each row lands in its own order, in the sheet's sequence" (
     expect parse(text) == starts.map(at => Order {
       name: rows[at].0.name,
       line: at + 2,
-      cartons: rows.filter(row => row.0 == rows[at].0).map(row => (row.2, row.1)),
+      rows: rows.filter(row => row.0 == rows[at].0).map(row => (Strip.carton(row.2), row.1)),
     })
   }
 }

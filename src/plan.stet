@@ -52,20 +52,23 @@ fn refusal(order: Order, reason: Reason) -> Refusal {
   Refusal { order: order.name, line: order.line, reason }
 }
 
-table tools_needed(kind: Kind, strips: Int) -> Int {
-  :knife | _ => strips + 1
-  :wheel | _ => 2 * strips
+fn tools_needed(kind: Kind, order: Order) -> Int {
+  match kind {
+    :knife => order.strip_count() + 1
+    :wheel => order.crease_count()
+  }
 }
 
 // These are the cuts and creases that an order's rows ask for, and its strips fit on the ribbon.
 spec fn asks_for(machine: Machine, order: Order, marks: [Mark]) -> Bool {
-  strips = side_by_side(order.cartons)
-  layout.fits_on(machine.ribbon, strips)
-    and layout.are_marks_of(marks, machine.ribbon, machine.step_mm, strips)
+  panels = layout.all_panels(side_by_side(order.rows))
+  layout.fits_on(machine.ribbon, panels)
+    and layout.are_marks_of(marks, machine.ribbon, machine.step_mm, panels)
     and layout.is_left_to_right(marks)
 }
 
-// With this setup, the machine safely makes the order's boxes, and nothing else touches the ribbon.
+// With this setup, the machine safely makes the order's strips, and nothing else touches the
+// ribbon.
 pub spec fn makes(machine: Machine, setup: Setup, order: Order) -> Bool {
   is_safe(machine.tools, setup.positions) and any marks: List<Mark> {
     asks_for(machine, order, marks) and makes_exactly(machine.tools, setup, marks)
@@ -123,7 +126,7 @@ fn marks_for(machine: Machine, order: Order) -> List<Mark> {
 
   // This comes first, so that a huge count of strips is never laid out.
   for kind in Kind.all {
-    needed = tools_needed(kind, order.strip_count())
+    needed = tools_needed(kind, order)
     fitted = machine.tools.count(tool => tool.kind == kind)
     prove every setup: Setup {
       every marks: List<Mark> {

@@ -5,12 +5,12 @@ import ./helpers {
 }
 import ./legacy { Legacy, Setup }
 import ./machine { Length }
-import ./orders { Across, Carton }
+import ./orders { Across, Carton, Strip }
 
 const example: [u8] = embed "../examples/machine.json"
 
 fn order_of(across: Int, width: Length, height: Length) -> Order {
-  Order { name: "A", line: 2, cartons: [(Carton { length: 2000, width, height }, across)] }
+  Order { name: "A", line: 2, rows: [(:carton(Carton { length: 2000, width, height }), across)] }
 }
 
 fn refusal_of(order: Order) -> Text { refusal_on(Machine.parse(example), order) }
@@ -35,18 +35,19 @@ test "a refusal says which order, and why" {
 
 // Returns an order of up to three sizes of narrow box, and its lines in whole millimeters.
 fn narrow_order(edit rng: random.Rng, most_across: Int) -> (Order, List<Int>) {
-  var cartons = List<(Carton, Across)>(), lines: List<Int> = [0]
+  var rows = List<(Strip, Across)>(), lines: List<Int> = [0]
   for _ in 0..=rng.below(3) {
     (flap, height) = (1 + rng.below(30), 2 + 2 * rng.below(20))
     across = 1 + rng.below(most_across)
-    cartons.push((Carton { length: 2000, width: Length(2 * flap), height: Length(height) }, across))
+    carton = Carton { length: 2000, width: Length(2 * flap), height: Length(height) }
+    rows.push((:carton(carton), across))
     for _ in 0..across {
       for gap in [flap, height, flap] { lines.push(lines[lines.size - 1] + gap) }
     }
   }
 
   left = 1400 - lines[lines.size - 1] / 2
-  (Order { name: "A", line: 2, cartons }, lines.map(line => left + line))
+  (Order { name: "A", line: 2, rows }, lines.map(line => left + line))
 }
 
 test "on up to eight rails, an order is called crowded just when it is, and is told where" {
@@ -124,13 +125,13 @@ test "orders that are known to be possible get their files" (seed: u32, count: T
 
 // Returns an order for one or two sizes of box, of up to four strips in all.
 fn mixed_order(edit rng: random.Rng) -> Order {
-  var cartons = List<(Carton, Across)>()
+  var rows = List<(Strip, Across)>()
   for _ in 0..=rng.below(2) {
     (width, height) = (Length(150 + rng.below(150)), Length(120 + rng.below(180)))
-    cartons.push((Carton { length: 2000, width, height }, 1 + rng.below(2)))
+    rows.push((:carton(Carton { length: 2000, width, height }), 1 + rng.below(2)))
   }
 
-  Order { name: "A", line: 2, cartons }
+  Order { name: "A", line: 2, rows }
 }
 
 // The limits are what the planner does today, in steps, so lower them if it improves.

@@ -60,7 +60,7 @@ test "every setup of a run is read back, whatever the names" (tool: Name, lineup
   machine = Machine.parse(one_strip_machine.replace("NAME", json.encode(tool)))
   orders = lineup.map(((name, width, height)) => {
     carton = Carton { length: 50, width: Length(width), height: Length(height) }
-    Order { name, line: 2, cartons: [(carton, 1)] }
+    Order { name, line: 2, rows: [(:carton(carton), 1)] }
   })
 
   start: List<Step> = [7, 30, 90, 100, 199]

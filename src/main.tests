@@ -169,11 +169,7 @@ fn owners_machine(rail_count: Size) -> Text {
   machine_with(List.filled<(Str, Int)>(rail_count, ("KWWKWWKWWKWWK", 110)))
 }
 
-fn run_on(machine: Str, rows: Str) -> CommandResult {
-  write_file("machine", machine)
-  write_file("orders", "{header}{rows}\n")
-  run_command("machine orders -o out")
-}
+fn run_on(machine: Str, rows: Str) -> CommandResult { run_sheet(machine, "{header}{rows}\n") }
 
 fn expect_stopped(found: CommandResult, exit_code: u8, message: Str) {
   expect found == CommandResult { exit_code, stderr: "slitter: orders: {message}\n" }
@@ -240,5 +236,105 @@ test "an order of many narrow strips is made" with scenarios {
       run_on(owners_machine(6), "posts,18,900,63,63"),
       "0001.slt  posts           63    38192.0           1292.5",
     )
+  })
+}
+
+// A machine with its knives on one rail, and any wheels on another.
+fn plant(knives: Size, wheels: Size) -> Text {
+  var listed: List<Text> = [plant_rail("slitter", 100, "K", "knife", knives)]
+  if wheels > 0 { listed.push(plant_rail("scorer", 60, "W", "wheel", wheels)) }
+  `{"step_mm": 0.5, "ribbon": {"from_mm": 100, "to_mm": 1900}, "rails": [`
+    + listed.join(", ")
+    + `]}`
+}
+
+fn plant_rail(name: Str, spacing_mm: Int, letter: Str, kind: Str, count: Size) -> Text {
+  tools = List.filled_by(count, at => "\{\"name\": \"{letter}{at + 1}\", \"kind\": \"{kind}\"}")
+  `{"from_mm": 0, "to_mm": 2000, `
+    + "\"name\": \"{name}\", \"spacing_mm\": {spacing_mm}, \"tools\": [{tools.join(", ")}]"
+    + `}`
+}
+
+const panels_header = "order,across,length_mm,width_mm,height_mm,panels_mm\n"
+
+const mixed_rows =
+  "mix,1,400,201,150,\nmix,2,,,,80.2 + 200.2\nmix,1,,,,400\nmix,1,,,,70+70+90+110\n"
+
+fn run_sheet(machine: Str, sheet: Str) -> CommandResult {
+  write_file("machine", machine)
+  write_file("orders", sheet)
+  run_command("machine orders -o out")
+}
+
+test "one order makes a carton, half-slotted boxes, a plain sheet and a wrap" with scenarios {
+  with_tool(() => {
+    table_text = """
+      file      order  tools_moved  travel_mm  longest_move_mm
+      0001.slt  mix             13    10230.5           1356.0
+      total                           10230.5
+      """
+    expect run_sheet(plant(6, 7), panels_header + mixed_rows)
+      == CommandResult { stdout: "{table_text}\n" }
+  })
+}
+
+test "a machine without wheels runs plain sheets" with scenarios {
+  with_tool(() => {
+    expect_stopped(
+      run_sheet(plant(4, 0), "order,across,panels_mm\nlids,1,150+400\n"),
+      1,
+      "line 2: order lids needs 1 creasing wheel, and the machine has 0",
+    )
+
+    sheet = "order,across,panels_mm\npads,3,600\n,,\nsheets,2,450\nsheets,1,700.5\n,,\n"
+    table_text = """
+      file      order   tools_moved  travel_mm  longest_move_mm
+      0001.slt  pads              4     3400.0           1600.0
+      0002.slt  sheets            4      449.5            200.0
+      total                             3849.5
+      """
+    expect run_sheet(plant(4, 0), sheet) == CommandResult { stdout: "{table_text}\n" }
+  })
+}
+
+test "an order of panels is refused by its real widths and lines" with scenarios {
+  (rows, reason) = each(
+    (
+      "wrap,1,,,,100+100+100+100\nwrap,1,400,200,150,",
+      "needs 5 creasing wheels, and the machine has 4",
+    ),
+    ("wrap,3,,,,500", "needs 4 knives, and the machine has 3"),
+    ("wrap,2,,,,450+450.1", "is wider than the ribbon"),
+    ("wrap,1,400,200,150,\nwrap,1,,,,100+0.1+100", "has a panel of less than one machine step"),
+    (
+      "wrap,1,,,,100+20+20+100",
+      "is too crowded: it has 3 lines from 980.0 mm to 1020.0 mm, and the machine has 2 rails",
+    ),
+  )
+
+  with_tool(() => {
+    expect_stopped(
+      run_sheet(plant(3, 4), "{panels_header}{rows}\n"),
+      1,
+      "line 2: order wrap {reason}",
+    )
+  })
+}
+
+test "a row with both panels and sizes is refused with its line" with scenarios {
+  with_tool(() => {
+    expect_stopped(
+      run_sheet(plant(3, 4), "{panels_header}pads,2,,,,500\nwine,2,400,200,150,100+150+100\n"),
+      2,
+      "line 3: a row needs either panels_mm, or all of length_mm, width_mm and height_mm",
+    )
+  })
+}
+
+test "during plain sheets, the raised wheels head for their next creases" with scenarios {
+  with_tool(() => {
+    sheet = "order,across,panels_mm\npads,1,1000\nlids,1,200+800\n"
+    expect run_sheet(plant(2, 1), sheet).stdout.lines()[2].ends_with(" 0.0")
+    expect saved("out/positions.csv").contains("\n1,pads,scorer,W1,parked,1400,700.0\n")
   })
 }

@@ -2,7 +2,7 @@
 import csv
 import unicode
 import ./legacy { max_tools }
-import ./machine { Length, Name }
+import ./machine { Length, Millimeters, Name }
 
 // A regular slotted carton.
 pub data Carton { length: Length, width: Length, height: Length }
@@ -18,17 +18,39 @@ pub type Across = Int where 1 <= it <= max_tools
 // The rows are listed from left to right, each with its number of strips.
 pub data Order { name: Text, line: Size, rows: List<(Strip, Across)> }
 
-data Row { order: Name, across: Across, length_mm: Length, width_mm: Length, height_mm: Length }
+data Row {
+  order: Name,
+  across: Across,
+  length_mm: Length?,
+  width_mm: Length?,
+  height_mm: Length?,
+  panels_mm: Text?,
+}
 
 Row is csv.Csv
 
-pub type Problem = no_orders | split_order(name: Text, line: Size)
+const row_options = csv.RecordOptions {
+  allow_missing: ["length_mm", "width_mm", "height_mm", "panels_mm"],
+  trim_cells: true,
+}
+
+pub type Problem =
+  | no_orders
+  | split_order(name: Text, line: Size)
+  | wrong_sizes(line: Size)
+  | bad_panel(line: Size)
 
 Problem is Shown {
   fn text(self) -> LogLine {
     match self {
       :no_orders => "there are no orders"
       :split_order(name, line) => "line {line}: the rows of order {name} aren't together"
+      :wrong_sizes(line) => {
+        "line {line}: a row needs either panels_mm, or all of length_mm, width_mm and height_mm"
+      }
+      :bad_panel(line) => {
+        "line {line}: panels_mm must be lengths joined by +, each above 0 and at most 1000000, with up to 6 decimal places"
+      }
     }
   }
 }
@@ -59,11 +81,28 @@ fn clear_blank_rows(text: Str) -> Text {
   lines.join("\n")
 }
 
+// Accepts what a cell such as length_mm does, where an exponent has to be negative.
+fn parse_length(text: Str) -> Length? {
+  number = unicode.trim(text).lower_ascii()
+  if number.has('e') and not number.contains("e-") { return none }
+  Length.of(try Millimeters.read(number))
+}
+
+fn Row.strip(self, line: Size) -> Strip {
+  match (@length_mm, @width_mm, @height_mm, @panels_mm) {
+    (some(length), some(width), some(height), none) => :carton(Carton { length, width, height })
+    (none, none, none, some(cell)) => {
+      :panels(cell.split('+').map(panel => parse_length(panel) else fail Problem.bad_panel(line)))
+    }
+    else => fail Problem.wrong_sizes(line)
+  }
+}
+
 pub fn parse(text: Str) -> List<Order> {
   sheet = clear_blank_rows(text)
   var reader = csv.named_reader(sheet, ','), orders = List<Order>(), names = Set<Text>()
   while reader.next() {
-    row = reader.decode<Row>(csv.RecordOptions { trim_cells: true })
+    row = reader.decode<Row>(row_options)
     name = as_seen(row.order)
     if orders.is_empty() or as_seen(orders[orders.size - 1].name) != name {
       // A sheet that was sorted by another column would otherwise run as parts of orders.
@@ -72,8 +111,7 @@ pub fn parse(text: Str) -> List<Order> {
       orders.push(Order { name: row.order, line: reader.line, rows: [] })
     }
 
-    carton = Carton { length: row.length_mm, width: row.width_mm, height: row.height_mm }
-    orders[orders.size - 1].rows.push((:carton(carton), row.across))
+    orders[orders.size - 1].rows.push((row.strip(reader.line), row.across))
   }
 
   if orders.is_empty() { fail Problem.no_orders }

@@ -125,3 +125,66 @@ test "a row that isn't blank is never skipped" {
 test "a line of commas inside a name isn't a blank row" {
   expect parse("{header}\"A\r\n,,\r\nB\",1,2,2,2\n")[0].name == "A\r\n,,\r\nB"
 }
+
+const full_header = "order,across,length_mm,width_mm,height_mm,panels_mm\n"
+
+test "an order may mix cartons and panels" {
+  rows = "A,1,4,3,2, \nA,2,,,,150+400.5\nA,1, , , , 1 + 2\u{a0}+3 \nA,1,,,,600\n"
+  expect parse(full_header + rows)[0].rows == [
+    (:carton(Carton { length: 4, width: 3, height: 2 }), 1),
+    (:panels([150, 400.5]), 2),
+    (:panels([1, 2, 3]), 1),
+    (:panels([600]), 1),
+  ]
+}
+
+test "a column that's left out counts as empty" {
+  expect parse("order, across, panels_mm\nA, 2, 600\n")[0].rows == [(:panels([600]), 2)]
+  expect parse("order,across,length_mm,width_mm\nA,1,3,2\n") fails Problem.wrong_sizes(2)
+  expect parse("order,across\nA,1\n") fails Problem.wrong_sizes(2)
+}
+
+test "a row gives either panels or all three sizes" {
+  sizes: List<Text> = [each("", "4"), each("", "3"), each("", "2"), each("", "1+1")]
+  text = "{full_header}A,1,,,,5\nA,1,{sizes.join(",")}\n"
+  if sizes == ["4", "3", "2", ""] or sizes == ["", "", "", "1+1"] {
+    expect parse(text)[0].rows.size == 2
+  } else {
+    expect parse(text) fails Problem.wrong_sizes(3)
+  }
+}
+
+test "an empty or zero panel is refused" {
+  panels = each("+", "+150", "150+", "150++400", "150+ +400", "0", "150+0.0", "150 400")
+  expect parse("{full_header}A,1,,,,{panels}\n") fails Problem.bad_panel(2)
+}
+
+test "a panel is a length like any other" {
+  size = each(
+    "007",
+    ".5",
+    "5.",
+    "1e2",
+    "1E2",
+    "15E-1",
+    "1.0000000",
+    "1.0000001",
+    "1000000",
+    "1000001",
+    "-1",
+    "5mm",
+  )
+  as_panel = "{full_header}A,1,,,,1+{size}\n"
+  as_height = parse("{header}A,1,1,1,{size}\n") catch csv.RecordError(_) {
+    expect parse(as_panel) fails Problem.bad_panel(2)
+    return
+  }
+
+  [:carton(carton)] = as_height[0].strips() else panic("the row is a carton")
+  expect parse(as_panel)[0].strips() == [:panels([1, carton.height])]
+}
+
+test "any panels are read as they were written" (lengths: Panels, across: Across) {
+  cell = lengths.map(length => "{length}").join(each("+", " + "))
+  expect parse("{full_header}A,{across},,,,{cell}\n")[0].rows == [(:panels(lengths), across)]
+}

@@ -17,16 +17,19 @@ pub data Refusal { order: Text, line: Size, reason: Reason }
 pub type Reason =
   | too_few(kind: Kind, needed: Int, fitted: Int)
   | too_wide
-  | too_fine
+  | too_fine(has_panels: Bool)
   | too_crowded(rail_count: Size, from_mm: Text, to_mm: Text)
   | no_tool(kind: Kind, at_mm: Text)
 
 Refusal is Shown {
   fn text(self) -> LogLine {
     reason: LogLine = match @reason {
-      :too_few(kind, needed, fitted) => "needs {needed} {kind.plural}, and the machine has {fitted}"
+      :too_few(kind, needed, fitted) => {
+        "needs {needed} {if needed == 1 { kind.singular } else { kind.plural }}, and the machine has {fitted}"
+      }
       :too_wide => "is wider than the ribbon"
-      :too_fine => "has a flap or a height of less than one machine step"
+      :too_fine(false) => "has a flap or a height of less than one machine step"
+      :too_fine(true) => "has a panel of less than one machine step"
       :too_crowded(rail_count, from_mm, to_mm) => {
         "is too crowded: it has {rail_count + 1} lines from {from_mm} mm to {to_mm} mm, and the machine has {rail_count} {if rail_count == 1 { "rail" } else { "rails" }}"
       }
@@ -144,7 +147,7 @@ fn marks_for(machine: Machine, order: Order) -> List<Mark> {
   marks = layout.marks(machine.ribbon, machine.step_mm, order.strips()) catch e {
     fail refusal(order, match e {
       :too_wide => :too_wide
-      :too_fine => :too_fine
+      :too_fine => :too_fine(order.rows.any(((strip, _)) => strip is :panels(_)))
     })
   }
 

@@ -4,9 +4,9 @@
 // for each of them.
 import ./legacy { Step, max_step }
 
-pub table Kind | line: Str | plural: Str {
-  knife        | "cut"     | "knives"
-  wheel        | "crease"  | "creasing wheels"
+pub table Kind | line: Str | singular: LogLine | plural: LogLine {
+  knife        | "cut"     | "knife"           | "knives"
+  wheel        | "crease"  | "creasing wheel"  | "creasing wheels"
 }
 
 pub type Spacing = Int where 1 <= it <= max_step

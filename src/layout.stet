@@ -6,7 +6,7 @@
 part proofs/layout
 
 import ./legacy { Step }
-import ./machine { Length, Ribbon }
+import ./machine { Board, Length, Ribbon }
 import ./orders { Strip }
 import ./rails { Kind }
 
@@ -21,28 +21,29 @@ pub type Width = Int where it > 0
 pub type Problem = too_wide | too_fine
 
 // A carton is a flap, its height and another flap. The two flaps meet in the middle when they're
-// folded, so each is half of the shorter side.
-spec fn widths(strip: Strip) -> [Int] {
+// folded, so each is half of the shorter side. A board adds to all three, but never to given
+// panels.
+spec fn widths(strip: Strip, board: Board?) -> [Int] {
   match strip {
     :panels(lengths) => lengths.map(length => 2 * length.units)
     :carton(carton) => {
-      flap = min(carton.length.units, carton.width.units)
-      [flap, 2 * carton.height.units, flap]
+      flap = min(carton.length.units, carton.width.units) + 2 * (board?.flap_mm.units else 0)
+      [flap, 2 * (carton.height.units + (board?.height_mm.units else 0)), flap]
     }
   }
 }
 
 // A strip has a crease between each two of its panels, and a cut on its right edge.
-spec fn own_panels(strip: Strip) -> [Panel] {
-  range_list(0, widths(strip).size).map(i => Panel {
-    width: widths(strip)[i],
-    right: if i + 1 < widths(strip).size { :wheel } else { :knife },
+spec fn own_panels(strip: Strip, board: Board?) -> [Panel] {
+  range_list(0, widths(strip, board).size).map(i => Panel {
+    width: widths(strip, board)[i],
+    right: if i + 1 < widths(strip, board).size { :wheel } else { :knife },
   })
 }
 
-pub spec fn all_panels(strips: [Strip]) -> [Panel] {
+pub spec fn all_panels(strips: [Strip], board: Board?) -> [Panel] {
   last = strips.last() else return []
-  all_panels(strips[..strips.size - 1]) + own_panels(last)
+  all_panels(strips[..strips.size - 1], board) + own_panels(last, board)
 }
 
 spec fn total_width(panels: [Panel]) -> Int { panels.sum(panel => panel.width) }
@@ -90,8 +91,8 @@ fn nearest_mark(kind: Kind, exact: Int, step_mm: Length) -> Mark {
   Mark { kind, step: Step((exact + 2 * step_mm.units).floor_div(4 * step_mm.units)) }
 }
 
-fn panels_of(strip: Strip) -> List<Panel> {
-  claim result == own_panels(strip)
+fn panels_of(strip: Strip, board: Board?) -> List<Panel> {
+  claim result == own_panels(strip, board)
 
   match strip {
     :panels(lengths) => List.filled_by(lengths.size, at => Panel {
@@ -99,10 +100,15 @@ fn panels_of(strip: Strip) -> List<Panel> {
       right: if at == lengths.size - 1 { :knife } else { :wheel },
     })
     :carton(carton) => {
-      flap = min(carton.length, carton.width).units
+      var flap = min(carton.length, carton.width).units, middle = 2 * carton.height.units
+      if board is some(allowances) {
+        flap += 2 * allowances.flap_mm.units
+        middle += 2 * allowances.height_mm.units
+      }
+
       [
         Panel { width: flap, right: :wheel },
-        Panel { width: 2 * carton.height.units, right: :wheel },
+        Panel { width: middle, right: :wheel },
         Panel { width: flap, right: :knife },
       ]
     }
@@ -110,8 +116,8 @@ fn panels_of(strip: Strip) -> List<Panel> {
 }
 
 // Centers the strips on the ribbon, and returns their marks from left to right.
-pub fn marks(ribbon: Ribbon, step_mm: Length, strips: [Strip]) -> List<Mark> {
-  spec wanted = all_panels(strips)
+pub fn marks(ribbon: Ribbon, step_mm: Length, strips: [Strip], board: Board? = none) -> List<Mark> {
+  spec wanted = all_panels(strips, board)
   claim if succeeds {
     are_marks_of(result, ribbon, step_mm, wanted) and is_left_to_right(result)
   }
@@ -132,7 +138,7 @@ pub fn marks(ribbon: Ribbon, step_mm: Length, strips: [Strip]) -> List<Mark> {
     any panel in wanted { panel.width < 2 * step_mm.units }
   }
 
-  panels = strips.flat_map(strip => panels_of(strip))
+  panels = strips.flat_map(strip => panels_of(strip, board))
   width = panels.sum(panel => panel.width)
   if width > 2 * (ribbon.to_mm - ribbon.from_mm).units { fail Problem.too_wide }
 

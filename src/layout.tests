@@ -76,3 +76,25 @@ test "panels may fill the ribbon, and can't put two lines on one step" {
     :panels(each([0.4], [0.4, 99.6], [100, 0.4, 100])),
   ]) fails Problem.too_fine
 }
+
+const board_c = Board { name: "C", flap_mm: 2, height_mm: 8 }
+
+test "a board adds to a carton's flaps and height, and not to given panels" {
+  carton = Strip.carton(Carton { length: 400, width: 200, height: 150 })
+  expect marks(ribbon, 1, [carton], board_c) == [cut(419), crease(521), crease(679), cut(781)]
+  expect marks(ribbon, 1, [carton], board_c)
+    == marks(ribbon, 1, [:panels([102, 158, 102])], board_c)
+}
+
+test "allowances of less than a step aren't rounded before they're added up" {
+  strips = strips_of(List.filled(10, Carton { length: 20, width: 20, height: 20 }))
+  found = marks(ribbon, 1, strips, Board { name: "N", flap_mm: 0.2, height_mm: 0.4 })
+  expect found[0] == cut(396) and found[30] == cut(804)
+}
+
+test "a carton can fill the ribbon with its allowances, but no more" {
+  expect marks(ribbon, 1, strips_of([Carton { length: 500, width: 500, height: 488 }]), board_c)[0]
+    == cut(100)
+  taller = Carton { length: 500, width: 500, height: 488.000001 }
+  expect marks(ribbon, 1, strips_of([taller]), board_c) fails Problem.too_wide
+}

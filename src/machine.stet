@@ -1,5 +1,6 @@
 // Reads the description of a machine, and converts its millimeters to steps.
 import json { Json }
+import unicode
 import ./legacy { Step, max_step, max_tools }
 import ./rails { Kind, Spacing, Tool }
 
@@ -12,8 +13,24 @@ pub type Length = Millimeters where 0 < it <= 1_000_000
 
 pub type Name = Text where not it.is_blank(), "can't be blank"
 
+// Two names give the same text if they differ only in spacing, in invisible characters, or in how
+// an accent is stored. Unlike `unicode.name_key`, this keeps 12a and 12A apart.
+pub fn as_seen(name: Str) -> Text {
+  var visible = ""
+  for char in name.chars {
+    if not unicode.is_default_ignorable(char) { visible.push_char(char) }
+  }
+
+  unicode.words(unicode.nfc(visible)).join(" ")
+}
+
 pub data Ribbon { from_mm: Position, to_mm: Position }
   where from_mm < to_mm, "from_mm must be less than to_mm"
+
+pub type Allowance = Millimeters where 0 <= it <= 1_000_000
+
+// What a board's thickness adds to each flap of a carton, and to its height.
+pub data Board { name: Name, flap_mm: Allowance, height_mm: Allowance }
 
 data ToolEntry { name: Name, kind: Kind, from_mm: Position?, to_mm: Position? }
 
@@ -25,7 +42,12 @@ data RailEntry {
   tools: List<ToolEntry>,
 }
 
-data MachineFile { step_mm: Length, ribbon: Ribbon, rails: List<RailEntry> }
+data MachineFile {
+  step_mm: Length,
+  ribbon: Ribbon,
+  rails: List<RailEntry>,
+  boards: List<Board> = [],
+}
 
 MachineFile is Json
 
@@ -35,6 +57,7 @@ pub type Machine {
   pub readonly rail_names: List<Text>,
   pub readonly tools: List<Tool>,
   pub readonly home: List<Step>,
+  pub readonly boards: List<Board>,
 }
   claim rails.has_one_spacing_per_rail(@tools)
   // The tools are listed rail by rail.
@@ -49,7 +72,12 @@ pub type Machine {
     }
   }
 
-pub type Problem = too_many_steps | too_many_tools | repeated_name(Text) | no_room(rail: Text)
+pub type Problem =
+  | too_many_steps
+  | too_many_tools
+  | repeated_name(Text)
+  | blank_board
+  | no_room(rail: Text)
 
 Problem is Shown {
   fn text(self) -> LogLine {
@@ -57,6 +85,7 @@ Problem is Shown {
       :too_many_steps => "a setup file can't count more than {max_step} steps"
       :too_many_tools => "a setup file can't hold more than {max_tools} tools"
       :repeated_name(name) => "the name {name} is used twice"
+      :blank_board => "a board's name can't be blank"
       :no_room(rail) => "the tools of rail {rail} don't fit within their reach at its spacing"
     }
   }
@@ -134,6 +163,7 @@ fn Machine.of(file: MachineFile) -> Machine {
   claim if succeeds {
     result.step_mm == file.step_mm
       and result.ribbon == file.ribbon
+      and result.boards == file.boards
       and are_tools_of(result.tools, file.rails, file.step_mm)
   }
 
@@ -154,8 +184,20 @@ fn Machine.of(file: MachineFile) -> Machine {
   check_unique(rail_names)
   check_unique(tools.map(tool => tool.name))
 
+  // The orders name a board by how it looks.
+  board_names = file.boards.map(board => as_seen(board.name))
+  if board_names.has("") { fail Problem.blank_board }
+  check_unique(board_names)
+
   room = rails.room_when_idle(tools) else panic("the tools of each rail fit")
-  Machine { step_mm: file.step_mm, ribbon: file.ribbon, rail_names, tools, home: room.leftmost }
+  Machine {
+    step_mm: file.step_mm,
+    ribbon: file.ribbon,
+    rail_names,
+    tools,
+    home: room.leftmost,
+    boards: file.boards,
+  }
 }
 
 // Returns a number of steps in millimeters, exactly, and with as many places as a step has.

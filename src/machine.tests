@@ -80,3 +80,42 @@ test "one tool more than a file can hold is refused" {
     expect Machine.of(file) fails Problem.too_many_tools
   }
 }
+
+const two_boards =
+  `[{"name": "C", "flap_mm": 2, "height_mm": 8}, {"name": "c", "flap_mm": 0, "height_mm": 0}]`
+
+fn with_boards(boards: Str) -> Machine {
+  Machine.parse(small.replace(`"rails":`, "\"boards\": {boards}, \"rails\":"))
+}
+
+test "a machine may list boards, whose allowances may be zero" {
+  expect with_boards(two_boards).boards == [
+    Board { name: "C", flap_mm: 2, height_mm: 8 },
+    Board { name: "c", flap_mm: 0, height_mm: 0 },
+  ]
+  expect with_boards("[]").boards == [] and Machine.parse(small).boards == []
+}
+
+test "a board's name is unique and not blank" {
+  twin = each("C", "C ", "\u{a0}C")
+  expect with_boards(two_boards.replace(`"c"`, "\"{twin}\"")) fails Problem.repeated_name("C")
+  expect with_boards(two_boards.replace(`"c"`, "\"\u{ad}\"")) fails Problem.blank_board
+}
+
+test "a bad list of boards is refused" {
+  (right, wrong) = each(
+    (`"flap_mm": 2, `, ""),
+    (`, "height_mm": 8`, ""),
+    (`"name": "C", `, ""),
+    (": 2", ": -2"),
+    (": 8", ": -0.000001"),
+    (": 8", ": null"),
+    (": 8", `: 8, "color": "brown"`),
+    (`"C"`, `" "`),
+    (`"C"`, "\"\u{a0}\""),
+    (two_boards, `"C"`),
+    (two_boards, "null"),
+  )
+
+  expect with_boards(two_boards.replace(right, wrong)) fails json.Error { .. }
+}

@@ -79,10 +79,13 @@ fn starting_positions(options: Options, machine: Machine) -> List<Step> {
 }
 
 fn write_setups(options: Options) {
-  // A run is for the machine that was read, and has all of the orders that were read.
+  // A run is for the machine that was read, and has all of the orders that were read with its
+  // boards.
   claim before save(_, for_machine, _, for_orders, _) {
     (any Machine.parse(_) returned parsed { parsed == for_machine })
-      and any orders.parse(_) returned parsed { parsed == for_orders }
+      and any orders.parse(_, boards) returned parsed {
+        boards == for_machine.boards and parsed == for_orders
+      }
   }
 
   // A run starts from home, unless the options name another setup.
@@ -110,7 +113,7 @@ fn write_setups(options: Options) {
   claim if plan.plan failed _ { fails and save never called }
 
   machine = read(options.machine, text => Machine.parse(text))
-  lineup = read(options.orders, text => orders.parse(text))
+  lineup = read(options.orders, text => orders.parse(text, machine.boards))
   start = starting_positions(options, machine)
   run = plan.plan(machine, start, lineup) catch e {
     fail match e {

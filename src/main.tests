@@ -338,3 +338,70 @@ test "during plain sheets, the raised wheels head for their next creases" with s
     expect saved("out/positions.csv").contains("\n1,pads,scorer,W1,parked,1400,700.0\n")
   })
 }
+
+fn plant_with_boards() -> Text {
+  b = `{"name": "B", "flap_mm": 1.5, "height_mm": 6}`
+  c = `{"name": "C", "flap_mm": 2, "height_mm": 8}`
+  plant(3, 4).replace(`"rails":`, "\"boards\": [{b}, {c}], \"rails\":")
+}
+
+const board_header = "order,across,length_mm,width_mm,height_mm,panels_mm,board\n"
+
+const board_rows = """
+  wine,2,400,200,150,,C
+  pads,2,,,,500,B
+  again,2,,,,102+158+102,C
+  thin,2,200,400,150,,B
+  bare,2,400,200,150,,
+  """
+
+test "cartons get their board's allowances" with scenarios {
+  with_tool(() => {
+    table_text = """
+      file      order  tools_moved  travel_mm  longest_move_mm
+      0001.slt  wine             7     6340.0           1162.0
+      0002.slt  pads             2      276.0            138.0
+      0003.slt  again            2      276.0            138.0
+      0004.slt  thin             6       12.0              3.0
+      0005.slt  bare             6       36.0              9.0
+      total                            6940.0
+      """
+    expect run_sheet(plant_with_boards(), board_header + board_rows)
+      == CommandResult { stdout: "{table_text}\n" }
+  })
+}
+
+test "a machine that lists no boards makes no allowance" with scenarios {
+  with_tool(() => {
+    expect_made(
+      run_sheet(
+        plant(3, 4),
+        "order,across,length_mm,width_mm,height_mm,board\nwine,2,400,200,150,C\n",
+      ),
+      "0001.slt  wine             7     6340.0           1150.0",
+    )
+  })
+}
+
+test "allowances can make an order too wide" with scenarios {
+  with_tool(() => {
+    sheet = "order,across,length_mm,width_mm,height_mm,board\nfits,2,600,500,400,\nthick,2,600,500,400,C\n"
+    expect_stopped(
+      run_sheet(plant_with_boards(), sheet),
+      1,
+      "line 3: order thick is wider than the ribbon",
+    )
+  })
+}
+
+test "a second board in one order, or an unknown one, is refused with its line" with scenarios {
+  (board, message) = each(
+    ("B", "line 3: the rows of order pair must all name the same board, or all name none"),
+    ("E", "line 3: the machine has no board E"),
+  )
+
+  with_tool(() => {
+    sheet = "{board_header}pair,1,400,200,150,,C\npair,1,,,,500,{board}\n"
+    expect_stopped(run_sheet(plant_with_boards(), sheet), 2, message)
+  })
+}

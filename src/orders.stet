@@ -2,9 +2,9 @@
 import csv
 import unicode
 import ./legacy { max_tools }
-import ./machine { Length, Millimeters, Name }
+import ./machine { Board, Length, Millimeters, Name, as_seen }
 
-// A regular slotted carton.
+// A regular slotted carton. In an order that has a board, these are its inside sizes.
 pub data Carton { length: Length, width: Length, height: Length }
 
 // A strip's panels from left to right, with a crease between each two. One alone is a plain sheet.
@@ -16,7 +16,7 @@ pub type Strip = carton(Carton) | panels(Panels)
 pub type Across = Int where 1 <= it <= max_tools
 
 // The rows are listed from left to right, each with its number of strips.
-pub data Order { name: Text, line: Size, rows: List<(Strip, Across)> }
+pub data Order { name: Text, line: Size, board: Board? = none, rows: List<(Strip, Across)> }
 
 data Row {
   order: Name,
@@ -25,12 +25,13 @@ data Row {
   width_mm: Length?,
   height_mm: Length?,
   panels_mm: Text?,
+  board: Text?,
 }
 
 Row is csv.Csv
 
 const row_options = csv.RecordOptions {
-  allow_missing: ["length_mm", "width_mm", "height_mm", "panels_mm"],
+  allow_missing: ["length_mm", "width_mm", "height_mm", "panels_mm", "board"],
   trim_cells: true,
 }
 
@@ -39,6 +40,8 @@ pub type Problem =
   | split_order(name: Text, line: Size)
   | wrong_sizes(line: Size)
   | bad_panel(line: Size)
+  | unknown_board(name: Text, line: Size)
+  | mixed_boards(order: Text, line: Size)
 
 Problem is Shown {
   fn text(self) -> LogLine {
@@ -51,19 +54,12 @@ Problem is Shown {
       :bad_panel(line) => {
         "line {line}: panels_mm must be lengths joined by +, each above 0 and at most 1000000, with up to 6 decimal places"
       }
+      :unknown_board(name, line) => "line {line}: the machine has no board {name}"
+      :mixed_boards(order, line) => {
+        "line {line}: the rows of order {order} must all name the same board, or all name none"
+      }
     }
   }
-}
-
-// Two names give the same text if they differ only in spacing, in invisible characters, or in how
-// an accent is stored. Unlike `unicode.name_key`, this keeps 12a and 12A apart.
-fn as_seen(name: Str) -> Text {
-  var visible = ""
-  for char in name.chars {
-    if not unicode.is_default_ignorable(char) { visible.push_char(char) }
-  }
-
-  unicode.words(unicode.nfc(visible)).join(" ")
 }
 
 // Empties the lines of each row that shows nothing, so that a reader skips them but counts them. It
@@ -98,20 +94,31 @@ fn Row.strip(self, line: Size) -> Strip {
   }
 }
 
-pub fn parse(text: Str) -> List<Order> {
+// `boards` has the machine's boards by their names as seen. If there are none, the cell is ignored.
+fn Row.find_board(self, boards: Map<Text, Board>, line: Size) -> Board? {
+  name = as_seen(try @board)
+  if boards.is_empty() or name.is_empty() { return none }
+  boards.get(name) else fail Problem.unknown_board(name, line)
+}
+
+pub fn parse(text: Str, boards: [Board] = []) -> List<Order> {
+  boards_by_name = Map.of(boards, board => (as_seen(board.name), board))
   sheet = clear_blank_rows(text)
   var reader = csv.named_reader(sheet, ','), orders = List<Order>(), names = Set<Text>()
   while reader.next() {
     row = reader.decode<Row>(row_options)
+    board = row.find_board(boards_by_name, reader.line)
     name = as_seen(row.order)
     if orders.is_empty() or as_seen(orders[orders.size - 1].name) != name {
       // A sheet that was sorted by another column would otherwise run as parts of orders.
       if names.has(name) { fail Problem.split_order(row.order, reader.line) }
       names.add(name)
-      orders.push(Order { name: row.order, line: reader.line, rows: [] })
+      orders.push(Order { name: row.order, line: reader.line, board, rows: [] })
     }
 
-    orders[orders.size - 1].rows.push((row.strip(reader.line), row.across))
+    edit order = orders[orders.size - 1]
+    if board != order.board { fail Problem.mixed_boards(order.name, reader.line) }
+    order.rows.push((row.strip(reader.line), row.across))
   }
 
   if orders.is_empty() { fail Problem.no_orders }

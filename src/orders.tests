@@ -188,3 +188,39 @@ test "any panels are read as they were written" (lengths: Panels, across: Across
   cell = lengths.map(length => "{length}").join(each("+", " + "))
   expect parse("{full_header}A,{across},,,,{cell}\n")[0].rows == [(:panels(lengths), across)]
 }
+
+const stock: List<Board> = [
+  Board { name: "B", flap_mm: 0, height_mm: 0 },
+  Board { name: "C", flap_mm: 2, height_mm: 8 },
+  Board { name: "c", flap_mm: 2, height_mm: 8 },
+]
+
+// Each row is an order's name and its board.
+fn boards_of(rows: [Str], boards: [Board] = stock) -> List<Board?> {
+  lines = rows.map(row => "{row},1,100\n").join("")
+  parse("order,board,across,panels_mm\n{lines}", boards).map(order => order.board)
+}
+
+test "each order has the board that its rows name, or none" {
+  expect boards_of(["A,C", "A, C\u{a0}", "B,", "B,\u{a0}", "C,c", "D,B"])
+    == [stock[1], none, stock[2], stock[0]]
+  expect parse("{header}A,1,2,2,2\n", stock)[0].board is none
+}
+
+test "the first row whose board differs from its order's is refused" {
+  (first, other) = (each("", "B", "C", "c"), each("", "B", "C", "c"))
+  if first == other { return }
+  expect boards_of(["A,{first}", "A,{first}", "A,{other}", "A,E"]) fails Problem.mixed_boards(
+    "A",
+    4,
+  )
+}
+
+test "the first row that names an unknown board is refused" {
+  expect boards_of(["A,b", "A,C"]) fails Problem.unknown_board("b", 2)
+  expect boards_of(["A,C", "A,E", "A,B"]) fails Problem.unknown_board("E", 3)
+}
+
+test "if the machine lists no boards, the column is ignored" {
+  expect boards_of(["A,C", "A,E", "A,"], []) == [none]
+}

@@ -62,9 +62,10 @@ fn tools_needed(kind: Kind, order: Order) -> Int {
   }
 }
 
-// These are the cuts and creases that an order's rows ask for, and its strips fit on the ribbon.
+// These are the cuts and creases that an order's rows and board ask for, and they fit on the
+// ribbon.
 spec fn asks_for(machine: Machine, order: Order, marks: [Mark]) -> Bool {
-  panels = layout.all_panels(side_by_side(order.rows))
+  panels = layout.all_panels(side_by_side(order.rows), order.board)
   layout.fits_on(machine.ribbon, panels)
     and layout.are_marks_of(marks, machine.ribbon, machine.step_mm, panels)
     and layout.is_left_to_right(marks)
@@ -144,7 +145,7 @@ fn marks_for(machine: Machine, order: Order) -> List<Mark> {
     if needed > fitted { fail refusal(order, :too_few(kind, needed, fitted)) }
   }
 
-  marks = layout.marks(machine.ribbon, machine.step_mm, order.strips()) catch e {
+  marks = layout.marks(machine.ribbon, machine.step_mm, order.strips(), order.board) catch e {
     fail refusal(order, match e {
       :too_wide => :too_wide
       :too_fine => :too_fine(order.rows.any(((strip, _)) => strip is :panels(_)))

@@ -29,8 +29,14 @@ proof fn neighbors_are_apart(
 }
 
 // There's one cut more than there are strips, and the other marks are the strips' creases.
-pub proof fn counts_of_kinds(found: [Mark], ribbon: Ribbon, step_mm: Length, strips: [Strip]) {
-  require are_marks_of(found, ribbon, step_mm, all_panels(strips))
+pub proof fn counts_of_kinds(
+  found: [Mark],
+  ribbon: Ribbon,
+  step_mm: Length,
+  strips: [Strip],
+  board: Board?,
+) {
+  require are_marks_of(found, ribbon, step_mm, all_panels(strips, board))
   claim found.count(mark => mark.kind == :knife) == strips.size + 1
   claim found.count(mark => mark.kind == :wheel) == strips.sum(strip => strip.crease_count())
 }

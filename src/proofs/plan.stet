@@ -19,7 +19,7 @@ proof fn each_mark_needs_a_tool(
 
   claim needed <= machine.tools.count(tool => tool.kind == kind)
 
-  layout.counts_of_kinds(marks, machine.ribbon, machine.step_mm, strips)
+  layout.counts_of_kinds(marks, machine.ribbon, machine.step_mm, strips, order.board)
   places = places_of(machine.tools, setup.positions, kind)
   pigeonhole(marks.filter(mark => mark.kind == kind), mark => Int(mark.step), places)
 }

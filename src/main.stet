@@ -12,6 +12,7 @@ import ./orders { Order }
 import ./plan
 import ./positions
 import ./report
+import ./strips
 
 // Whatever is saved has been decoded, makes the orders that it's reported to make, and moves the
 // tools there in a safe order.
@@ -68,6 +69,7 @@ fn save(folder: cli.File, machine: Machine, start: [Step], orders: [Order], run:
 
     tree.add_file("travel.csv", add => add(report.travel_csv(machine, orders, run)))
     tree.add_file("positions.csv", add => add(positions.write(machine, start, orders, run)))
+    tree.add_file("strips.csv", add => add(strips.write(machine, orders, run)))
   }) catch e {
     fail Failure { trouble: :lost_output, message: "can't save the setups: {e}" }
   }

@@ -127,6 +127,7 @@ test "an order's name can't run as a formula in a spreadsheet" with scenarios {
     expect run_command("machine orders -o out").exit_code == 0
     expect saved("out/positions.csv").contains("'=1+1")
       and saved("out/travel.csv").contains("'=1+1")
+      and saved("out/strips.csv").contains("'=1+1")
   })
 }
 
@@ -403,5 +404,48 @@ test "a second board in one order, or an unknown one, is refused with its line" 
   with_tool(() => {
     sheet = "{board_header}pair,1,400,200,150,,C\npair,1,,,,500,{board}\n"
     expect_stopped(run_sheet(plant_with_boards(), sheet), 2, message)
+  })
+}
+
+const strips_header = "setup,order,strip,board,from_mm,to_mm,panels_mm\n"
+
+test "strips.csv has the sizes that are made, and not those that were asked for" with scenarios {
+  with_tool(() => {
+    expect run_sheet(plant(6, 7), panels_header + mixed_rows).exit_code == 0
+    expected = """
+      1,mix,1,,174.0,525.0,100.5+150.0+100.5
+      1,mix,2,,525.0,805.5,80.5+200.0
+      1,mix,3,,805.5,1086.0,80.0+200.5
+      1,mix,4,,1086.0,1486.0,400.0
+      1,mix,5,,1486.0,1826.0,70.0+70.0+90.0+110.0
+      """
+    expect read_file("out/strips.csv") == "{strips_header}{expected}\n"
+  })
+}
+
+test "strips.csv numbers each setup's strips, and gives its board" with scenarios {
+  with_tool(() => {
+    expect run_sheet(plant_with_boards(), board_header + board_rows).exit_code == 0
+    expected = """
+      1,wine,1,C,638.0,1000.0,102.0+158.0+102.0
+      1,wine,2,C,1000.0,1362.0,102.0+158.0+102.0
+      2,pads,1,B,500.0,1000.0,500.0
+      2,pads,2,B,1000.0,1500.0,500.0
+      3,again,1,C,638.0,1000.0,102.0+158.0+102.0
+      3,again,2,C,1000.0,1362.0,102.0+158.0+102.0
+      4,thin,1,B,641.0,1000.0,101.5+156.0+101.5
+      4,thin,2,B,1000.0,1359.0,101.5+156.0+101.5
+      5,bare,1,,650.0,1000.0,100.0+150.0+100.0
+      5,bare,2,,1000.0,1350.0,100.0+150.0+100.0
+      """
+    expect read_file("out/strips.csv") == "{strips_header}{expected}\n"
+  })
+}
+
+test "strips.csv leaves out a board that's ignored" with scenarios {
+  with_tool(() => {
+    expect run_sheet(plant(3, 4), "{board_header}wine,1,400,200,150,,C\n").exit_code == 0
+    expect read_file("out/strips.csv")
+      == "{strips_header}1,wine,1,,825.0,1175.0,100.0+150.0+100.0\n"
   })
 }

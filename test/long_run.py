@@ -2,7 +2,8 @@
 """Runs the built program on a long run, a crowded machine and the largest machine.
 
 The files are checked here from legacy/slit.h's description alone, in exact fractions, and one move
-at a time.
+at a time. A row of an order is its strips across, and then a carton's width and height or a list
+of panels.
 """
 import csv
 import json
@@ -16,10 +17,11 @@ from pathlib import Path
 
 CENTER = 1400
 RAIL_END = 2800
+BOARDS = {"B": ("1.5", "6"), "C": ("2.13", "8.000001"), "c": ("0", "0.3")}
 
 
 class Machine:
-    def __init__(self, step, spacing, patterns):
+    def __init__(self, step, spacing, patterns, boards=()):
         self.step, self.spacing = Fraction(step), Fraction(spacing)
         self.tools = [(rail, kind) for rail, pattern in enumerate(patterns) for kind in pattern]
         gap = -(-self.spacing // self.step)
@@ -39,6 +41,11 @@ class Machine:
         self.names = [tool["name"] for rail in rails for tool in rail["tools"]]
         ribbon = {"from_mm": CENTER - 1250, "to_mm": CENTER + 1250}
         description = {"step_mm": float(step), "ribbon": ribbon, "rails": rails}
+        if boards:
+            description["boards"] = [
+                {"name": name, "flap_mm": float(flap), "height_mm": float(height)}
+                for name, (flap, height) in boards.items()
+            ]
         Path("machine.json").write_text(json.dumps(description))
 
     def move(self, tool, distance):
@@ -79,26 +86,50 @@ class Machine:
             assert Fraction(row["position_mm"]) == self.positions[at] * self.step
 
 
-def wanted_marks(order):
-    strips = [
-        (Fraction(width), Fraction(height)) for across, width, height in order for _ in range(across)
-    ]
-    place = CENTER - sum(width + height for width, height in strips) / 2
+def wanted_panels(sizes, board):
+    if len(sizes) == 1:
+        return [Fraction(panel) for panel in sizes[0]]
+
+    width, height = map(Fraction, sizes)
+    on_flap, on_height = map(Fraction, BOARDS[board] if board else (0, 0))
+    return [width / 2 + on_flap, height + on_height, width / 2 + on_flap]
+
+
+def wanted_marks(order, board):
+    strips = [wanted_panels(sizes, board) for across, *sizes in order for _ in range(across)]
+    place = CENTER - sum(map(sum, strips)) / 2
     marks = [(place, "K")]
-    for width, height in strips:
-        for distance, kind in (width / 2, "W"), (height, "W"), (width / 2, "K"):
+    for panels in strips:
+        for distance, kind in zip(panels, "W" * (len(panels) - 1) + "K"):
             place += distance
             marks.append((place, kind))
     return marks
 
 
-def check_run(machine, orders, folder, *options):
-    """Returns the run's total travel, in millimeters."""
+def check_strips(rows, working, setup, order, board):
+    """Checks that the next rows of strips.csv say what the lowered tools make."""
+    cuts = [at for at, (_, kind) in enumerate(working) if kind == "K"]
+    for strip, (left, right) in enumerate(zip(cuts, cuts[1:]), 1):
+        row, lines = next(rows), [place for place, _ in working[left:right + 1]]
+        assert list(row.values())[:4] == [str(setup), order, str(strip), board]
+        assert (Fraction(row["from_mm"]), Fraction(row["to_mm"])) == (lines[0], lines[-1])
+        panels = [Fraction(panel) for panel in row["panels_mm"].split("+")]
+        assert panels == [after - before for before, after in zip(lines, lines[1:])]
+
+
+def cells(sizes):
+    return f",,,{'+'.join(sizes[0])}" if len(sizes) == 1 else f"900,{sizes[0]},{sizes[1]},"
+
+
+def check_run(machine, orders, folder, *options, boards=None):
+    """Returns the run's total travel, in millimeters. `boards` has each order's board."""
+    boards = boards or [""] * len(orders)
     rows = [
-        f"order{number},{across},900,{width},{height}\n"
-        for number, order in enumerate(orders) for across, width, height in order
+        f"order{number},{across},{cells(sizes)},{boards[number]}\n"
+        for number, order in enumerate(orders) for across, *sizes in order
     ]
-    Path("orders.csv").write_text("order,across,length_mm,width_mm,height_mm\n" + "".join(rows))
+    header = "order,across,length_mm,width_mm,height_mm,panels_mm,board\n"
+    Path("orders.csv").write_text(header + "".join(rows))
     command = [os.environ["PROGRAM"], "machine.json", "orders.csv", "--out", folder, *options]
     printed = subprocess.check_output(command, text=True, timeout=120).splitlines()
 
@@ -109,11 +140,13 @@ def check_run(machine, orders, folder, *options):
 
     listed = csv.DictReader(Path(folder, "positions.csv").read_text().splitlines())
     machine.check_listed(listed, 0, "")
+    strips = csv.DictReader(Path(folder, "strips.csv").read_text().splitlines())
     total = 0
     for number, (order, file, row) in enumerate(zip(orders, files, report)):
         distances, working = machine.load(file.read_bytes())
         machine.check_listed(listed, number + 1, f"order{number}")
-        wanted = wanted_marks(order)
+        check_strips(strips, working, number + 1, f"order{number}", boards[number])
+        wanted = wanted_marks(order, boards[number])
         assert [kind for _, kind in working] == [kind for _, kind in wanted]
         for (place, _), (exact, _) in zip(working, wanted):
             assert abs(place - exact) <= machine.step / 2
@@ -124,7 +157,7 @@ def check_run(machine, orders, folder, *options):
         assert row["order"] == f"order{number}"
         total += sum(distances)
 
-    assert next(listed, None) is None
+    assert next(listed, None) is None and next(strips, None) is None
     label, printed_total = printed[-1].split()
     assert label == "total" and Fraction(printed_total) == total
     return total
@@ -140,6 +173,18 @@ def random_orders(count):
     ]
 
 
+def mixed_orders(count):
+    """Returns orders of cartons, plain sheets and strips of up to three creases."""
+    def sizes(count):
+        return [f"{random.uniform(120, 200):.3f}" for _ in range(count)]
+
+    def row():
+        strip = sizes(2) if random.random() < 0.3 else [sizes(random.randint(1, 4))]
+        return random.randint(1, 2), *strip
+
+    return [[row() for _ in range(random.randint(1, 2))] for _ in range(count)]
+
+
 random.seed(1)
 
 # Its step is 1/32 in, so almost no metric size is a whole number of steps.
@@ -147,6 +192,11 @@ inch_machine = Machine("0.79375", 110, ["K" * 7, "W" * 6, "W" * 6])
 travel = check_run(inch_machine, random_orders(10_000), "first")
 assert travel <= 3_710_991, float(travel)  # This is what it needs today, so lower it if that falls.
 check_run(inch_machine, random_orders(100), "second", "--from", "first/positions.csv")
+
+plant = Machine("0.79375", 55, ["K" * 7, "W" * 6, "W" * 6], BOARDS)
+boards = random.choices(["", *BOARDS], k=500)
+check_run(plant, mixed_orders(500), "mixed", boards=boards)
+check_run(plant, mixed_orders(50), "rush", "--from", "mixed/positions.csv", boards=boards)
 
 # This order once took gigabytes to plan.
 check_run(Machine("0.1", 110, ["KWW" * 4 + "K"] * 6), [[(18, "63", "63")]], "crowded")

@@ -138,7 +138,13 @@ pub fn marks(ribbon: Ribbon, step_mm: Length, strips: [Strip], board: Board? = n
     any panel in wanted { panel.width < 2 * step_mm.units }
   }
 
-  panels = strips.flat_map(strip => panels_of(strip, board))
+  var panels = List<Panel>()
+  for done, strip in strips {
+    invariant panels == all_panels(strips[..done], board)
+
+    panels.append(panels_of(strip, board))
+  }
+
   width = panels.sum(panel => panel.width)
   if width > 2 * (ribbon.to_mm - ribbon.from_mm).units { fail Problem.too_wide }
 

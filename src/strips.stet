@@ -64,6 +64,9 @@ fn blanks(tools: [Tool], setup: Setup) -> List<Blank> {
   (cuts, creases) = (lines(tools, setup, :knife), lines(tools, setup, :wheel))
   var found = List<Blank>()
   for at in 1..cuts.size {
+    invariant found.size == at - 1
+      and every i in 0..found.size { found[i].from == cuts[i] and found[i].to == cuts[i + 1] }
+
     (from, to) = (cuts[at - 1], cuts[at])
     later = creases[creases.partition_point(step => step <= from)..]
     found.push(Blank { from, creases: later[..later.partition_point(step => step < to)], to })

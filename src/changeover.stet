@@ -3,7 +3,7 @@
 import glue
 import ./layout { Mark }
 import ./legacy { Legacy, Setup, Step }
-import ./rails { Tool, is_safe }
+import ./rails { Kind, Tool, is_safe }
 
 pub type Changeover {
   pub readonly file: List<u8>,
@@ -44,6 +44,13 @@ pub spec fn makes_exactly(tools: [Tool], setup: Setup, marks: [Mark]) -> Bool {
 
 spec fn is_on(tool: Tool, position: Step, mark: Mark) -> Bool {
   tool.kind == mark.kind and position == mark.step
+}
+
+// A tool of this kind is lowered on this step.
+pub spec fn has_line(tools: [Tool], setup: Setup, kind: Kind, step: Int) -> Bool {
+  setup.positions.size == tools.size and any i in 0..tools.size {
+    setup.lowered[i] and tools[i].kind == kind and setup.positions[i] == step
+  }
 }
 
 fn has_right_marks(tools: [Tool], setup: Setup, marks: [Mark]) -> Bool {

@@ -75,6 +75,26 @@ pub spec fn are_marks_of(marks: [Mark], ribbon: Ribbon, step_mm: Length, panels:
     }
 }
 
+spec fn strips_width(strips: [Strip], board: Board?) -> Int {
+  strips.sum(strip => widths(strip, board).sum())
+}
+
+// The step of one strip's line that has `nth` of its panels to its left. This goes by the strips
+// alone, and not by the list of all their panels.
+pub spec fn line_of(
+  ribbon: Ribbon,
+  step_mm: Length,
+  strips: [Strip],
+  board: Board?,
+  at: Int,
+  nth: Int,
+) -> Int {
+  if not (0 <= at < strips.size and 0 <= nth <= widths(strips[at], board).size) { return 0 }
+  left = 2 * (ribbon.from_mm.units + ribbon.to_mm.units) - strips_width(strips, board)
+  before = strips_width(strips[..at], board) + widths(strips[at], board)[..nth].sum()
+  nearest_step(left + 2 * before, step_mm)
+}
+
 pub spec fn fits_on(ribbon: Ribbon, panels: [Panel]) -> Bool {
   total_width(panels) <= 2 * (ribbon.to_mm.units - ribbon.from_mm.units)
 }

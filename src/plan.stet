@@ -1,7 +1,7 @@
 // Takes a run of orders all the way to its checked setup files.
 part proofs/plan
 
-import ./changeover { Changeover, makes_exactly }
+import ./changeover { Changeover, has_line, makes_exactly }
 import ./choice
 import ./crowding
 import ./layout { Mark }

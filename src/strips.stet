@@ -1,7 +1,7 @@
 // Writes strips.csv, which the operator checks the first blanks against. Its measurements come from
 // what the decoder found in each file, and not from the orders.
 import csv
-import ./changeover { Changeover }
+import ./changeover { Changeover, has_line }
 import ./legacy { Setup, Step }
 import ./machine { Machine }
 import ./orders { Order }
@@ -9,13 +9,6 @@ import ./rails { Kind, Tool }
 
 // What comes off the machine between two neighboring cuts.
 data Blank { from: Step, creases: List<Step>, to: Step }
-
-// A tool of this kind is lowered on this step.
-spec fn has_line(tools: [Tool], setup: Setup, kind: Kind, step: Int) -> Bool {
-  setup.positions.size == tools.size and any i in 0..tools.size {
-    setup.lowered[i] and tools[i].kind == kind and setup.positions[i] == step
-  }
-}
 
 // It has a cut on each edge and none inside, and just the creases that the wheels make inside it.
 spec fn Blank.is_made_by(self, tools: [Tool], setup: Setup) -> Bool {

@@ -73,3 +73,66 @@ proof fn counts_in_panels(strips: [Strip], board: Board?) {
   prove own.count(panel => panel.right == :knife) == 1
   prove own.count(panel => panel.right == :wheel) == own.size - 1
 }
+
+// A strip's lines come one after another among the marks, after those of the strips on its left.
+pub proof fn marks_of_strip(
+  found: [Mark],
+  ribbon: Ribbon,
+  step_mm: Length,
+  strips: [Strip],
+  board: Board?,
+  at: Int,
+) {
+  require are_marks_of(found, ribbon, step_mm, all_panels(strips, board)), 0 <= at < strips.size
+
+  spec first = all_panels(strips[..at], board).size
+  spec count = widths(strips[at], board).size
+  claim first + count < found.size
+  claim every i in first..=first + count {
+    found[i].step == line_of(ribbon, step_mm, strips, board, at, i - first)
+      and (found[i].kind == :wheel) == (first < i < first + count)
+  }
+
+  panels = all_panels(strips, board)
+  (before, own) = (all_panels(strips[..at], board), own_panels(strips[at], board))
+  comes_first(strips, board, at + 1)
+  prove panels[..first + count] == before + own
+  widths_agree(strips, board)
+  widths_agree(strips[..at], board)
+  prove first == 0 or before[first - 1].right == :knife
+  prove every i in first..=first + count {
+    found[i].step == line_of(ribbon, step_mm, strips, board, at, i - first)
+  } by {
+    own_widths_agree(strips[at], board, i - first)
+    prove panels[..i] == before + own[..i - first]
+    prove total_width(panels[..i]) == total_width(before) + total_width(own[..i - first])
+  }
+}
+
+proof fn comes_first(strips: [Strip], board: Board?, count: Int) {
+  require 0 <= count <= strips.size
+  decreases strips.size
+
+  spec before = all_panels(strips[..count], board)
+  claim before.size <= all_panels(strips, board).size
+    and all_panels(strips, board)[..before.size] == before
+
+  if count < strips.size { comes_first(strips[..strips.size - 1], board, count) }
+}
+
+proof fn own_widths_agree(strip: Strip, board: Board?, count: Int) {
+  require 0 <= count <= widths(strip, board).size
+  decreases count
+  claim total_width(own_panels(strip, board)[..count]) == widths(strip, board)[..count].sum()
+
+  if count > 0 { own_widths_agree(strip, board, count - 1) }
+}
+
+proof fn widths_agree(strips: [Strip], board: Board?) {
+  decreases strips.size
+  claim total_width(all_panels(strips, board)) == strips_width(strips, board)
+
+  last = strips.last() else return
+  widths_agree(strips[..strips.size - 1], board)
+  own_widths_agree(last, board, widths(last, board).size)
+}

@@ -1,5 +1,89 @@
-// Why an order can be refused by counting tools, before it's laid out.
+// What a setup that makes an order does to each strip, and why an order can be refused by counting
+// tools, before it's laid out.
 part of plan
+
+spec fn line_of(machine: Machine, order: Order, strip: Int, nth: Int) -> Int {
+  strips = side_by_side(order.rows)
+  layout.line_of(machine.ribbon, machine.step_mm, strips, order.board, strip, nth)
+}
+
+// From one edge of a strip to the other, knives are lowered on just those edges, and wheels on just
+// the creases that its row and board ask for.
+pub proof fn each_strip_gets_its_own_lines(
+  machine: Machine,
+  setup: Setup,
+  order: Order,
+  strip: Int,
+  step: Int,
+) {
+  require makes(machine, setup, order), 0 <= strip < side_by_side(order.rows).size
+
+  spec creases = side_by_side(order.rows)[strip].crease_count()
+  spec left = line_of(machine, order, strip, 0)
+  spec right = line_of(machine, order, strip, creases + 1)
+
+  require left <= step <= right
+
+  claim has_line(machine.tools, setup, :knife, step) == (step == left or step == right)
+  claim has_line(machine.tools, setup, :wheel, step)
+    == any nth in 1..=creases { step == line_of(machine, order, strip, nth) }
+
+  strips = side_by_side(order.rows)
+  prove every marks: List<Mark> {
+    if asks_for(machine, order, marks) and makes_exactly(machine.tools, setup, marks) {
+      has_line(machine.tools, setup, :knife, step) == (step == left or step == right)
+        and has_line(machine.tools, setup, :wheel, step)
+          == any nth in 1..=creases { step == line_of(machine, order, strip, nth) }
+    }
+  } by {
+    layout.marks_of_strip(marks, machine.ribbon, machine.step_mm, strips, order.board, strip)
+    first = layout.all_panels(strips[..strip], order.board).size
+    prove marks[first].step == left and marks[first + creases + 1].step == right
+    prove every nth in 1..=creases {
+      marks[first + nth].kind == :wheel
+        and marks[first + nth].step == line_of(machine, order, strip, nth)
+    }
+  }
+}
+
+// A strip's lines go from left to right, so all of its creases are between its edges.
+pub proof fn lines_of_a_strip_are_apart(
+  machine: Machine,
+  setup: Setup,
+  order: Order,
+  strip: Int,
+  nth: Int,
+) {
+  require makes(machine, setup, order), 0 <= strip < side_by_side(order.rows).size
+  require 0 <= nth <= side_by_side(order.rows)[strip].crease_count()
+
+  spec is_apart = line_of(machine, order, strip, nth) < line_of(machine, order, strip, nth + 1)
+  claim is_apart
+
+  strips = side_by_side(order.rows)
+  prove every marks: List<Mark> {
+    if asks_for(machine, order, marks) { is_apart }
+  } by {
+    layout.marks_of_strip(marks, machine.ribbon, machine.step_mm, strips, order.board, strip)
+    at = layout.all_panels(strips[..strip], order.board).size + nth
+    prove marks[at].step < marks[at + 1].step
+  }
+}
+
+pub proof fn no_wheel_touches_a_plain_sheet(
+  machine: Machine,
+  setup: Setup,
+  order: Order,
+  strip: Int,
+  step: Int,
+) {
+  require makes(machine, setup, order), 0 <= strip < side_by_side(order.rows).size
+  require side_by_side(order.rows)[strip] is :panels(lengths) and lengths.size == 1
+  require line_of(machine, order, strip, 0) <= step <= line_of(machine, order, strip, 1)
+  claim not has_line(machine.tools, setup, :wheel, step)
+
+  each_strip_gets_its_own_lines(machine, setup, order, strip, step)
+}
 
 proof fn each_mark_needs_a_tool(
   machine: Machine,

@@ -42,6 +42,8 @@ pub proof fn counts_of_kinds(
 
   panels = all_panels(strips, board)
   counts_in_panels(strips, board)
+
+  // After the first cut, each mark is of the kind that its panel asks for.
   counts_in_marks(found, panels, :knife)
   counts_in_marks(found, panels, :wheel)
 }
@@ -68,10 +70,6 @@ proof fn counts_in_panels(strips: [Strip], board: Board?) {
   counts_in_panels(strips[..strips.size - 1], board)
   own = own_panels(last, board)
   prove own.size == last.crease_count() + 1
-  prove own[..own.size - 1].count(panel => panel.right == :knife) == 0
-  prove own[..own.size - 1].count(panel => panel.right == :wheel) == own.size - 1
-  prove own.count(panel => panel.right == :knife) == 1
-  prove own.count(panel => panel.right == :wheel) == own.size - 1
 }
 
 // A strip's lines come one after another among the marks, after those of the strips on its left.

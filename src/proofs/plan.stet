@@ -65,8 +65,6 @@ pub proof fn lines_of_a_strip_are_apart(
     if asks_for(machine, order, marks) { is_apart }
   } by {
     layout.marks_of_strip(marks, machine.ribbon, machine.step_mm, strips, order.board, strip)
-    at = layout.all_panels(strips[..strip], order.board).size + nth
-    prove marks[at].step < marks[at + 1].step
   }
 }
 

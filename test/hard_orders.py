@@ -19,11 +19,15 @@ UNDECIDED = (
 )
 
 
+def cells(sizes):
+    return f",,,{sizes[0]}" if len(sizes) == 1 else f"900,{sizes[0]},{sizes[1]},"
+
+
 def answer(rails, rows, seconds=MAX_SECONDS, earlier=()):
     """Returns the exit code for one order, and its travel if it's made.
 
-    A rail is its pattern and its spacing, and a row is its strips, their width and their height.
-    `earlier` is lines of CSV for the orders that come before it.
+    A rail is its pattern and its spacing, and a row is its strips, and then their width and height
+    or their panels. `earlier` is lines of CSV for the orders that come before it.
     """
     Path("machine.json").write_text(json.dumps({
         "step_mm": 0.1,
@@ -40,9 +44,9 @@ def answer(rails, rows, seconds=MAX_SECONDS, earlier=()):
         ],
     }))
     Path("orders.csv").write_text(
-        "order,across,length_mm,width_mm,height_mm\n"
-        + "".join(f"{line}\n" for line in earlier)
-        + "".join(f"hard,{across},900,{width},{height}\n" for across, width, height in rows)
+        "order,across,length_mm,width_mm,height_mm,panels_mm\n"
+        + "".join(f"{line},\n" for line in earlier)
+        + "".join(f"hard,{across},{cells(sizes)}\n" for across, *sizes in rows)
     )
 
     done = subprocess.run(
@@ -85,6 +89,12 @@ OWNERS_RAIL = ("KWW" * 4 + "K", 110)
 # Neither has more lines than rails within the spacing. A better search might settle them.
 assert answer([OWNERS_RAIL] * 6, [(2, 30, 25)], earlier=["wine,3,330,250,340"]) == (5, None)
 assert answer([OWNERS_RAIL] * 8, [(30, 40, 40)]) == (5, None)
+
+# The same limit holds for plain sheets, and for one strip with many creases.
+spacings = (70, 85, 100, 115, 130, 145)
+assert answer([("K" * 16, spacing) for spacing in spacings], [(94, "18.2")]) == (5, None)
+wrap = "+".join(["18.2"] * 84)
+assert answer([("K" + "W" * 14 + "K", spacing) for spacing in spacings], [(1, wrap)]) == (5, None)
 
 random.seed(1)
 codes = [answer(*crowded_case())[0] for _ in range(6)]

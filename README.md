@@ -1,7 +1,7 @@
 # Cardboard Slitter Setup Writer
 
 Writes the setup files for a slitter, whose knives and creasing wheels slide along shared rails.
-Given the boxes that run side by side in each order, it chooses the tools, parks the rest with the
+Given the strips that run side by side in each order, it chooses the tools, parks the rest with the
 upcoming orders in mind, and says how much travel each changeover needs. It replaces the C writer
 in legacy/, and every file goes through that module's decoder before anything is saved.
 
@@ -22,10 +22,10 @@ It prints:
     0005.slt  moving            6     1055.0            420.0
     total                            19680.0
 
-The folder has to be new or empty. It gets the setup files, that table as travel.csv, and
-positions.csv, which says where each tool stands in each setup and what it does there. An empty
-folder is replaced by a new one, so it loses its group and any access list, and it can't be `.` or a
-link. To share the files, name a new folder inside a shared one.
+The folder has to be new or empty. It gets the setup files, that table as travel.csv,
+strips.csv for the operator, and positions.csv, which says where each tool stands in each setup and
+what it does there. An empty folder is replaced by a new one, so it loses its group and any access
+list, and it can't be `.` or a link. To share the files, name a new folder inside a shared one.
 
 The files hold movements, so load them in order. A run starts from home, where each tool is as far
 left as it can go. To start where an earlier run ended, or after one of its setups:
@@ -41,6 +41,36 @@ left as it can go. To start where an earlier run ended, or after one of its setu
 | 4 | A file failed its check, which is a bug. Nothing is saved. |
 | 5 | One of the orders is undecided: it may or may not fit. Try fewer or wider strips. Nothing is saved. |
 
+## Sheets, wraps and cartons in board
+
+[examples/shift.csv](examples/shift.csv) has cartons in C board and plain sheets, and then a carton
+with no allowance beside two half-slotted boxes and a wrap:
+
+    order,across,length_mm,width_mm,height_mm,panels_mm,board
+    wine,2,400,200,150,,C
+    pads,3,,,,600,B
+    mix,1,400,300,250,,
+    mix,2,,,,150+400,
+    mix,1,,,,120+200+120+200,
+
+Run it with:
+
+    out/slitter examples/machine.json examples/shift.csv --out shift
+
+shift/strips.csv then has each strip's two cuts and the distances between its lines, to check the
+first blanks against. They're what the decoded files make, so they're in whole steps.
+
+    setup,order,strip,board,from_mm,to_mm,panels_mm
+    1,wine,1,C,1038.0,1400.0,102.0+158.0+102.0
+    1,wine,2,C,1400.0,1762.0,102.0+158.0+102.0
+    2,pads,1,B,500.0,1100.0,600.0
+    2,pads,2,B,1100.0,1700.0,600.0
+    2,pads,3,B,1700.0,2300.0,600.0
+    3,mix,1,,255.0,805.0,150.0+250.0+150.0
+    3,mix,2,,805.0,1355.0,150.0+400.0
+    3,mix,3,,1355.0,1905.0,150.0+400.0
+    3,mix,4,,1905.0,2545.0,120.0+200.0+120.0+200.0
+
 ## Crowded orders
 
 An order with more lines than the machine has rails, over a stretch shorter than the smallest
@@ -52,7 +82,7 @@ some five million partial setups on six rails of 13 tools. If that runs out befo
 ruled out, the order is undecided. Once a way is found, the order is made, though it may need more
 travel if there's no allowance left to look for cheaper ways.
 
-On up to eight rails of 16 tools, one order takes at most 10 seconds and 2 GB. Of some 300 crowded ones
+On up to eight rails of 16 tools, one order takes at most 10 seconds and 2 GB. Of some 500 crowded ones
 that were drawn, the worst took about 6 seconds and 0.7 GB. Larger machines have the same allowance,
 but may take longer.
 
@@ -62,11 +92,20 @@ but may take longer.
 and its rails. A rail has its two ends, its minimum spacing from one tool's center to the next, and
 its tools from left to right. Each is a `knife` or a `wheel`, and a rail may carry both. A tool that
 can't travel the whole rail has its own `from_mm` or `to_mm`. All places are measured from step 0.
+The machine may also list `boards`, each with a `name` and two allowances, `flap_mm` and `height_mm`.
 
 **The orders** ([example](examples/orders.csv)) run from top to bottom. Rows with the same `order`
-run side by side, from left to right, and `across` is how many strips of that box there are. Across
-the ribbon, a strip is a flap, the box's height and another flap, with a crease between each two.
-A flap is half of the box's shorter side. The strips are centered on the ribbon.
+run side by side, from left to right, and `across` is how many strips of that row there are. The
+strips are centered on the ribbon. Each is a row of panels, with a crease between each two, and a
+row gives them in one of two ways:
+
+- `panels_mm` lists them from left to right, as in `150+400`. A single panel is a plain sheet.
+- `length_mm`, `width_mm` and `height_mm` give a slotted carton, which is a flap, the height and
+  another flap. A flap is half of the shorter side. If the row names a `board`, these are inside
+  sizes: each flap gets the board's `flap_mm`, and the height gets its `height_mm`.
+
+An order's rows all name the same board, or all name none. If the machine lists no boards, that
+column is ignored. A column that's left out counts as empty, and blank rows are skipped.
 
 ## How sure it is
 
@@ -75,14 +114,20 @@ that's handed over to be saved, and they take the C decoder's word for what a fi
 them says that the program doesn't crash, or how long it takes.
 
 **Proved**
-- The tools are those in the machine's file, in its order. Their spacing and reach are rounded to
-  the safe side, by less than a step. Home has each tool as far left as it can go.
+- The tools and boards are those in the machine's file, in its order. The tools' spacing and reach are
+  rounded to the safe side, by less than a step. Home has each tool as far left as it can go.
 - A run is for that machine, and has all of the orders that were read.
 - A run starts from home, or with `--from`, at exactly the steps that the file lists for the setup
   that was asked for. A start that's unsafe or leaves out a tool is refused.
-- An order's cuts and creases are those of its own rows, centered on the ribbon. Each edge has one
-  cut, shared by the strips beside it, and each strip has two creases. Each is on the step nearest
-  to its exact place.
+- An order's cuts and creases are those of its own rows and board, centered on the ribbon. Each edge
+  has one cut, shared by the strips beside it, and a strip has a crease between each two panels. A
+  board's allowances go on cartons, and never on `panels_mm`. Each line is on the step nearest to its
+  exact place, allowances included.
+- In a setup that passes the check below, each strip gets its own creases, and no other tool is
+  lowered between its two cuts. No wheel touches a plain sheet, even at its edges.
+- The strips that are worked out for strips.csv are those of the decoded setup. They run from its
+  first cut to its last, and each has just the creases that the lowered wheels make in it. Their
+  panels, in steps, are the distances between those lines.
 - An order is only refused if no safe setup at all has tools on those steps, or its strips are wider
   than the ribbon, or two of its lines fall on one step. That holds for a machine of any size.
   Giving up on an order is never reported as a refusal, and neither one saves anything.
@@ -99,7 +144,7 @@ them says that the program doesn't crash, or how long it takes.
 **Checked on every run:** the old decoder, starting from where it left the previous file, finds
 every tool safely placed, one lowered tool of the right kind on each of that order's cuts and
 creases, and no other tool lowered. It's proved that a run is only saved if it has a file for each
-order, in sequence, and each has passed this check against its own order's boxes.
+order, in sequence, and each has passed this check against its own order's strips.
 
 **Only tested**
 - An order that's neither refused nor undecided does get its file, with no crash and no failed check.
@@ -107,8 +152,10 @@ order, in sequence, and each has passed this check against its own order's boxes
 - An order is only undecided if its own allowance ran out before a way to make it was found.
 - The limits of 10 seconds and 2 GB.
 - The reason that a refusal gives, the order that's named as undecided, and the exit codes' numbers.
-- Reading JSON and CSV, gathering rows into orders, and the C code.
-- Writing the reports, and that positions.csv reads back as it was written.
+- Reading JSON, CSV and `panels_mm`, skipping blank rows, gathering rows into orders, finding each
+  order's board, and the C code.
+- Writing the reports, including strips.csv's numbering, names and millimeters, and that
+  positions.csv reads back as it was written.
 - The new writer's bytes are the same as the old one's.
 - Parking ahead adds no travel, and makes no changeover's longest move longer.
 - The folder gets the checked files under the right numbers. It's saved whole or not at all, even if

@@ -1,6 +1,10 @@
 {
   "step_mm": 0.1,
   "ribbon": { "from_mm": 150, "to_mm": 2650 },
+  "boards": [
+    { "name": "B", "flap_mm": 1.5, "height_mm": 6 },
+    { "name": "C", "flap_mm": 2, "height_mm": 8 }
+  ],
   "rails": [
     {
       "name": "slitter", "from_mm": 0, "to_mm": 2800, "spacing_mm": 150,

@@ -126,8 +126,8 @@ them says that the program doesn't crash, or how long it takes.
 - In a setup that passes the check below, each strip gets its own creases, and no other tool is
   lowered between its two cuts. No wheel touches a plain sheet, even at its edges.
 - The strips that are worked out for strips.csv are those of the decoded setup. They run from its
-  first cut to its last, and each has just the creases that the lowered wheels make in it. Their
-  panels, in steps, are the distances between those lines.
+  first cut to its last, and each has just the creases that the lowered wheels make in it. No line
+  is listed twice, and their panels, in steps, are the distances between those lines.
 - An order is only refused if no safe setup at all has tools on those steps, or its strips are wider
   than the ribbon, or two of its lines fall on one step. That holds for a machine of any size.
   Giving up on an order is never reported as a refusal, and neither one saves anything.

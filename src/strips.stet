@@ -23,14 +23,37 @@ spec fn Blank.is_made_by(self, tools: [Tool], setup: Setup) -> Bool {
     }
 }
 
+// No two lowered tools are on one step, as in any setup that has passed its check.
+spec fn has_no_doubles(setup: Setup) -> Bool {
+  every i in 0..setup.positions.size {
+    every j in 0..i {
+      not (setup.lowered[i] and setup.lowered[j]) or setup.positions[i] != setup.positions[j]
+    }
+  }
+}
+
+spec fn is_rising(steps: [Step]) -> Bool {
+  every i in 1..steps.size { steps[i - 1] < steps[i] }
+}
+
 // Returns the steps where tools of one kind are lowered, from left to right.
 fn lines(tools: [Tool], setup: Setup, kind: Kind) -> List<Step> {
   require setup.positions.size == tools.size
-  claim result.is_sorted()
+  claim result.is_sorted() and if has_no_doubles(setup) { is_rising(result) }
   claim every step: Step { result.has(step) == has_line(tools, setup, kind, step) }
 
   var steps = List<Step>()
   for at, tool in tools {
+    invariant every step in steps {
+      any i in 0..at {
+        setup.lowered[i] and tools[i].kind == kind and setup.positions[i] == step
+      }
+    }
+
+    invariant if has_no_doubles(setup) {
+      every step: Step { steps.count(other => other == step) <= 1 }
+    }
+
     if setup.lowered[at] and tool.kind == kind { steps.push(setup.positions[at]) }
   }
 
@@ -41,6 +64,11 @@ fn lines(tools: [Tool], setup: Setup, kind: Kind) -> List<Step> {
 fn blanks(tools: [Tool], setup: Setup) -> List<Blank> {
   require setup.positions.size == tools.size
   claim every blank in result { blank.is_made_by(tools, setup) }
+
+  // No line is listed twice.
+  claim if has_no_doubles(setup) {
+    every blank in result { blank.from < blank.to and is_rising(blank.creases) }
+  }
 
   // They follow on from each other, from the first cut to the last.
   claim every i in 1..result.size { result[i].from == result[i - 1].to }

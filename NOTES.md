@@ -1,11 +1,9 @@
 # Notes
 
 ## Open questions about the spec
-- **Are two board names the same if they only differ in spacing?** I assume so, as for order names,
-  since a cell's outer spaces are dropped and it could otherwise pick the wrong board. So a machine
-  can't list both `C` and `C `.
-- **Must the message say "panel" if the order also needs too many tools or is too wide?** I assume
-  not. It's refused for that, with exit code 1, before its lines have places.
+- **Should an order that's short of wheels say "jammed" when only a knife is?** I assume so, since the
+  ticket asks for the word whenever there are too few working tools. So once any tool is jammed, the
+  message ends as in "the machine has 4 that aren't jammed".
 
 ## Rules that must always hold
 1. Tools on one rail keep their order and their minimum spacing, during a changeover as well as
@@ -22,6 +20,8 @@
 10. Every strip gets exactly the creases that its row and board ask for. No wheel touches a plain
     sheet.
 11. strips.csv says what the setup files really make.
+12. A jammed tool never moves and is never lowered, even if it stands exactly on a wanted line.
+13. Without `--jammed`, every answer is as it was before there was such an option, and no slower.
 
 ## Other rules
 - The file format is the one that legacy/slit.h defines. **Don't send these files to a real machine**
@@ -46,23 +46,24 @@
 - One order that's impossible or undecided stops the whole run. Only one such order is named, with
   its own exit code, and it needn't be the first.
 - The search's limit counts work and not time, and each order has its own allowance. Whether an order
-  is undecided depends only on it and the machine. Once a way to make it is found, it's made.
+  is undecided depends only on it, the machine and where any jammed tools stand. Once a way to make
+  it is found, it's made.
 - On up to eight rails of 16 tools, one order takes at most 10 seconds and 2 GB, whatever its answer.
   The allowance must still settle any order that an unlimited search settles in two seconds.
 - An order's name can't come back after another order's rows, since that suggests a missorted sheet.
 - Order names that differ only in spacing, in invisible characters or in how an accent is stored are
-  the same name, and so are board names. Upper and lower case are different. strips.csv spells a
-  board as the machine does.
+  the same name, and so are board names, so a machine can't list both `C` and `C `. Upper and lower
+  case are different. strips.csv spells a board as the machine does.
 - Other columns in the orders are ignored, but an unknown field in the machine is an error.
 - A place exactly halfway between two steps goes to the right one. Two strips of the same box can
   therefore differ by a step, as they can whenever a size isn't a whole number of steps.
-- An order is refused if two of its lines fall on the same step. If any of its rows gives panels,
-  the message says "panel".
+- An order with several faults may be refused for any of them.
+- An order is refused if two of its lines fall on the same step. If that's the reason given, and any
+  of its rows gives panels, the message says "panel".
 - An order needs a wheel for each crease, so a machine without wheels can run plain sheets.
 - An order with more lines than the machine has rails, over a stretch shorter than the smallest
   spacing, is always refused. The stretch is measured between the steps that its lines fall on, since
   rule 5 would otherwise be broken where rounding makes room. The leftmost such stretch is named.
-  A crowded order that has another fault may be refused for either.
 - Spacing is rounded up to whole steps, and reach is rounded inward.
 - Tools on different rails never get in each other's way.
 - Lengths have at most six decimal places, and go up to a kilometer. The file format allows 65,535
@@ -72,4 +73,12 @@
 - `--from` reads only the columns `setup`, `tool` and `step`, so its file can be written by hand.
 - `--from` can't tell that its file has lost whole setups from the end, and takes the last one that's
   there. The decoder then refuses the first file, unless the tools really are in those positions.
+- `--jammed` takes a tool's name exactly as the machine spells it, spaces and case included. Naming a
+  tool twice is the same as once. An unknown name gives exit code 2, and the message has that name.
+- A jammed tool stands where the run starts it, which has to be a safe place like any other. Its
+  rail's other tools keep their spacing from it, and can't pass it.
+- An order that the working tools can't make is refused with exit code 1, unless the search reaches
+  its limit first. If it needs more than still work, the message counts only those.
+- The files are for the whole machine, and positions.csv calls a jammed tool `jammed` in every setup,
+  including setup 0. A jam lasts for one run, and `--from` doesn't carry it over.
 - The folder above `--out` has to exist.

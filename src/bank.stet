@@ -8,10 +8,10 @@ import ./layout { Mark, is_left_to_right }
 import ./legacy { Step }
 import ./rails { Kind, Room, Tool, has_one_spacing_per_rail, is_safe }
 
-// The positions are safe, and put a tool of the right kind over each mark.
+// The positions are safe, and put a working tool of the right kind over each mark.
 pub spec fn covers_safely(tools: [Tool], positions: [Step], marks: [Mark]) -> Bool {
   is_safe(tools, positions) and every mark in marks {
-    any i in 0..tools.size { tools[i].kind == mark.kind and positions[i] == mark.step }
+    any i in 0..tools.size { tools[i].works_as(mark.kind) and positions[i] == mark.step }
   }
 }
 
@@ -54,7 +54,7 @@ spec fn Bank.finishes(self, positions: [Step], rests: [Rest], marks: [Mark], at:
     and every i in at..marks.size {
       any rest in rests {
         any tool in rest.next..rest.end {
-          @tools[tool].kind == marks[i].kind and positions[tool] == marks[i].step
+          @tools[tool].works_as(marks[i].kind) and positions[tool] == marks[i].step
         }
       }
     }
@@ -124,7 +124,7 @@ pub fn Bank.share_of(self, marks: [Mark]) -> List<Mark> {
 
 // The tools that are skipped need room on its left, and the rail's later tools on its right.
 pub fn Bank.can_take(self, rest: Rest, tool: Size, mark: Mark) -> Bool {
-  @tools[tool].kind == mark.kind
+  @tools[tool].works_as(mark.kind)
     and @idle.leftmost[tool] <= mark.step <= @idle.rightmost[tool]
     and rest.limit + (tool - rest.next) * @tools[tool].spacing <= mark.step
 }
@@ -145,7 +145,7 @@ pub fn Bank.after_taking(self, rests: [Rest], tool: Size, mark: Mark) -> List<Re
 
 fn Bank.has_enough_tools(self, rests: [Rest], marks: [Mark]) -> Bool {
   @kinds.all(kind => {
-    left = rests.sum(rest => @tools[rest.next..rest.end].count(tool => tool.kind == kind))
+    left = rests.sum(rest => @tools[rest.next..rest.end].count(tool => tool.works_as(kind)))
     left >= marks.count(mark => mark.kind == kind)
   })
 }
@@ -249,7 +249,7 @@ fn Search.try_each_tool(edit self, bank: Bank, at: Size, rests: List<Rest>) -> B
       // If some way to finish has this tool on the mark, neither test below can rule it out.
       prove every positions: List<Step> {
         if bank.finishes(positions, rests, @marks, at)
-            and bank.tools[tool].kind == mark.kind
+            and bank.tools[tool].works_as(mark.kind)
             and positions[tool] == mark.step {
           bank.can_take(rest, tool, mark)
             and bank.finishes(positions, left_after(bank.tools, rests, tool, mark), @marks, at + 1)

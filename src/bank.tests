@@ -1,5 +1,7 @@
 import random
-import ./helpers { all_arrangements, covers, crease, cut, rail, small_machine, small_order }
+import ./helpers {
+  all_arrangements, covers, crease, cut, jammed_machine, rail, small_machine, small_order,
+}
 
 fn first_impossible(tools: [Tool], marks: [Mark]) -> Mark? {
   for bank in split(tools) {
@@ -31,9 +33,22 @@ test "a machine with no wheels can't crease" {
 }
 
 test "marks are refused only if no safe arrangement covers them" {
-  var rng = random.new(1), possible = 0
+  var rng = random.new(1)
+  possible = count_possible(edit rng, has_jam: false)
+  expect 750 < possible < 2250  // Each answer is right in at least a quarter of the cases.
+}
+
+test "with jammed tools too, marks are refused only if the others can't cover them" {
+  var rng = random.new(11)
+  possible = count_possible(edit rng, has_jam: true)
+  expect 300 < possible < 2250
+}
+
+// Compares the search with the model on 3,000 orders, and returns how many can be made.
+fn count_possible(edit rng: random.Rng, has_jam: Bool) -> Int {
+  var possible = 0
   for _ in 0..150 {
-    tools = small_machine(edit rng)
+    tools = if has_jam { jammed_machine(edit rng) } else { small_machine(edit rng) }
     arrangements = all_arrangements(tools)
     for _ in 0..20 {
       marks = small_order(edit rng)
@@ -43,5 +58,14 @@ test "marks are refused only if no safe arrangement covers them" {
     }
   }
 
-  expect 750 < possible < 2250  // Each answer is right in at least a quarter of the cases.
+  possible
+}
+
+test "a jammed tool takes no mark, and its neighbors can't come near it or pass it" {
+  var tools = rail(0, "KKK", 10, 100)
+  tools[1] = tools[1].jammed_at(50)
+  expect first_impossible(tools, [cut(40), cut(60)]) is none
+  step = each(41, 50, 59)
+  expect first_impossible(tools, [cut(step)]) == cut(step)
+  expect first_impossible(tools, [cut(10), cut(30)]) == cut(10)
 }

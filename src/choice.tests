@@ -14,6 +14,7 @@ fn travel_when_pushed(
   for order, jobs in assign(run.tools, run.start, run.orders, effort, allowance) {
     var made = List<Mark>()
     for at, job in jobs {
+      expect job is none or not run.tools[at].is_jammed
       if job is some(step) { made.push(Mark { kind: run.tools[at].kind, step }) }
     }
 
@@ -73,6 +74,32 @@ test "on 4 to 10 tools, six orders seldom get more than the least travel" {
 
   expect missed <= 7 and worst_percent <= 7
   expect total_least == 668_960 and total <= 669_578
+}
+
+test "with a jam, four orders on up to five tools still get the least travel" {
+  var rng = random.new(12)
+  for _ in 0..150 {
+    run = small_run(edit rng, 4, has_jam: true)
+    least = least_travel(run)
+    expect travel_when_pushed(run) == least and least_travel_by_choices(run) == least
+  }
+}
+
+// Here too, the limits are what the search does today.
+test "with one or two jams among 4 to 10 tools, six orders seldom get more than the least" {
+  set_time_limit(120s)
+  var rng = random.new(13), missed = 0, worst_percent = 0
+  for number in 0..140 {
+    run = planted_run(edit rng, 4 + number % 7, 6, jams: 1 + number % 2)
+    (travel, least) = (travel_when_pushed(run), least_travel_by_choices(run))
+    expect travel >= least
+    if travel > least {
+      missed += 1
+      worst_percent = max(worst_percent, (100 * (travel - least)).ceil_div(least))
+    }
+  }
+
+  expect missed <= 1 and worst_percent <= 4
 }
 
 // The two lone wheels stand on the first marks, so the cheap drafts all use them there. But the
@@ -198,4 +225,14 @@ test "when a few orders keep coming back, a long run gets nearly the least trave
 
   expect worst_percent <= 1
   expect total_least == 47_489 and total <= 47_503
+}
+
+test "when a few orders keep coming back, a long run with a jam gets the least travel" {
+  set_time_limit(120s)
+  var rng = random.new(14)
+  for number in 0..18 {
+    few = planted_run(edit rng, 6 + number % 2, 2 + number % 3, jams: 1)
+    run = Run { ..few, orders: List.filled_by(100, _ => few.orders[rng.below(few.orders.size)]) }
+    expect travel_when_pushed(run) == least_travel_by_choices(run)
+  }
 }

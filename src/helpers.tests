@@ -69,6 +69,23 @@ pub fn small_machine(edit rng: random.Rng) -> List<Tool> {
   }
 }
 
+// Jams tools where they stand, this many times. A tool may be drawn twice.
+fn jam_some(edit rng: random.Rng, edit tools: List<Tool>, positions: [Step], count: Size) {
+  for _ in 0..count {
+    at = rng.below(tools.size)
+    tools[at] = tools[at].jammed_at(positions[at])
+  }
+}
+
+// Returns a small machine with one or two jammed tools, which may stand anywhere.
+pub fn jammed_machine(edit rng: random.Rng) -> List<Tool> {
+  var tools = small_machine(edit rng)
+  arrangements = all_arrangements(tools)
+  (positions, count) = (arrangements[rng.below(arrangements.size)], 1 + rng.below(2))
+  jam_some(edit rng, edit tools, positions, count)
+  tools
+}
+
 // Returns a few marks for a small machine, which may not be able to make them.
 pub fn small_order(edit rng: random.Rng) -> List<Mark> {
   var marks = List<Mark>()
@@ -80,9 +97,11 @@ pub fn small_order(edit rng: random.Rng) -> List<Mark> {
   marks
 }
 
-// Whether there's a tool of the right kind over each mark.
+// Whether there's a tool of the right kind over each mark, which isn't jammed.
 pub fn covers(tools: [Tool], positions: [Step], marks: [Mark]) -> Bool {
-  marks.all(mark => any at, tool in tools { tool.kind == mark.kind and positions[at] == mark.step })
+  marks.all(mark => any at, tool in tools {
+    tool.kind == mark.kind and not tool.is_jammed and positions[at] == mark.step
+  })
 }
 
 pub fn cut(step: Step) -> Mark { Mark { kind: :knife, step } }
@@ -95,8 +114,8 @@ pub fn distances(before: [Step], after: [Step]) -> List<Int> {
 pub data Run { tools: List<Tool>, start: List<Step>, orders: List<List<Mark>> }
 
 // Returns a small machine, with some orders that it can make.
-pub fn small_run(edit rng: random.Rng, order_count: Size) -> Run {
-  tools = small_machine(edit rng)
+pub fn small_run(edit rng: random.Rng, order_count: Size, has_jam: Bool = false) -> Run {
+  tools = if has_jam { jammed_machine(edit rng) } else { small_machine(edit rng) }
   arrangements = all_arrangements(tools)
   var orders = List<List<Mark>>()
   while orders.size < order_count {
@@ -136,8 +155,13 @@ fn spread(edit rng: random.Rng, count: Size, spacing: Int, high: Step) -> List<S
 
 // Returns a machine with this many tools, on up to four rails of 1,000 steps, with orders that it's
 // known to be able to make: each is read off a safe arrangement. Some tools can reach no farther
-// than they have to.
-pub fn planted_run(edit rng: random.Rng, tool_count: Size, order_count: Size) -> Run {
+// than they have to, and up to `jams` of them are jammed where they start.
+pub fn planted_run(
+  edit rng: random.Rng,
+  tool_count: Size,
+  order_count: Size,
+  jams: Size = 0,
+) -> Run {
   rail_count = 1 + rng.below(min(4, tool_count))
   is_mixed = rng.below(2) == 0
   var tools = List<Tool>(), arrangements = List.filled(order_count + 1, List<Step>())
@@ -159,12 +183,15 @@ pub fn planted_run(edit rng: random.Rng, tool_count: Size, order_count: Size) ->
     if rng.below(6) == 0 { tool.high = visited[order_count] }
   }
 
-  orders = arrangements[1..].map(positions => {
+  jam_some(edit rng, edit tools, arrangements[0], jams)
+  room = rails.room_when_idle(tools) else panic("the tools start safely")
+  orders = arrangements[1..].map(wanted => {
+    positions = room.nearest(wanted)
     var marks = List<Mark>()
     idle_in_four = rng.below(4)
     for at, step in positions {
       if rng.below(4) < idle_in_four or marks.any(mark => mark.step == step) { continue }
-      marks.push(Mark { kind: tools[at].kind, step })
+      if not tools[at].is_jammed { marks.push(Mark { kind: tools[at].kind, step }) }
     }
 
     marks.sorted_by(mark => mark.step)
@@ -192,7 +219,8 @@ fn shoved(tools: [Tool], from: [Step], chosen: [Size], marks: [Mark]) -> List<St
   if steps.size == tools.size and model_is_safe(tools, steps) { steps } else { none }
 }
 
-// Returns every way to give each mark a tool of its kind, without two tools of a rail crossing.
+// Returns every way to give each mark a working tool of its kind, without two tools of a rail
+// crossing.
 fn all_choices(tools: [Tool], marks: [Mark]) -> List<List<Size>> {
   var choices: List<List<Size>> = [[]]
   for mark in marks {
@@ -200,7 +228,9 @@ fn all_choices(tools: [Tool], marks: [Mark]) -> List<List<Size>> {
     for chosen in choices {
       for at, tool in tools {
         crosses = chosen.any(other => other >= at and tools[other].rail == tool.rail)
-        if tool.kind == mark.kind and not crosses { longer.push(chosen + [at]) }
+        if tool.kind == mark.kind and not tool.is_jammed and not crosses {
+          longer.push(chosen + [at])
+        }
       }
     }
 

@@ -3,7 +3,7 @@ import ./layout { Mark }
 import ./legacy { Step }
 import ./rails { Kind, Tool }
 
-// One kind's tools, and the steps of its marks from left to right.
+// One kind's working tools, and the steps of its marks from left to right.
 data Demand { tools: List<Size>, steps: List<Step> }
 
 pub type Outlook { demands: List<Demand> }
@@ -13,7 +13,7 @@ pub fn Outlook.new(tools: [Tool], orders: [List<Mark>]) -> Outlook {
   for kind in Kind.all {
     var demand = Demand { tools: [], steps: [] }
     for at, tool in tools {
-      if tool.kind == kind { demand.tools.push(at) }
+      if tool.works_as(kind) { demand.tools.push(at) }
     }
 
     for marks in orders {
@@ -33,7 +33,7 @@ pub fn Outlook.new(tools: [Tool], orders: [List<Mark>]) -> Outlook {
 
 pub fn Outlook.is_empty(self) -> Bool { @demands.is_empty() }
 
-// The distance from each mark to the nearest tool of its kind, added up.
+// The distance from each mark to the nearest working tool of its kind, added up.
 pub fn Outlook.distance(self, positions: [Step]) -> Int {
   var total = 0
   for demand in @demands {

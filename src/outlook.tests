@@ -6,6 +6,12 @@ test "a mark counts each time that it comes, and only tools of its kind are near
   expect outlook.distance([20, 50, 90]) == 25 + 45 + 25
 }
 
+test "a jammed tool is near no mark, even one that it stands on" {
+  var tools = rail(0, "KK", 10, 100)
+  tools[0] = tools[0].jammed_at(45)
+  expect Outlook(tools, [[cut(45)]]).distance([45, 90]) == 45
+}
+
 test "a mark that no tool can make is left out" {
   expect Outlook(rail(0, "KK", 10, 100), [[crease(40)]]).is_empty()
 }

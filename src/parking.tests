@@ -69,3 +69,16 @@ test "on a large machine too, parking costs nothing" (seed: u32, count: ToolCoun
 
   expect extra_travel == 0
 }
+
+test "a jammed tool stays where it is, and raised" (seed: u32, count: ToolCount) {
+  var rng = random.new(seed)
+  run = planted_run(edit rng, count, 5, jams: 3)
+  for setup in park(run.tools, run.start, choice.assign(run.tools, run.start, run.orders)) {
+    expect model_is_safe(run.tools, setup.positions)
+    for at, tool in run.tools {
+      if tool.is_jammed {
+        expect setup.positions[at] == run.start[at] and not setup.lowered[at]
+      }
+    }
+  }
+}

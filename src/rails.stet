@@ -18,6 +18,16 @@ pub data Tool {
   spacing: Spacing,  // This is the rail's minimum spacing.
   low: Step,         // The tool can reach from low to high.
   high: Step,
+  is_jammed: Bool = false,
+}
+
+// A jammed tool can't be lowered, so it makes no line of either kind.
+pub fn Tool.works_as(self, kind: Kind) -> Bool { @kind == kind and not @is_jammed }
+
+// A jammed tool reaches only the step that it stands on. So no safe positions move it, and its
+// neighbors have to keep their spacing from there.
+pub fn Tool.jammed_at(self, step: Step) -> Tool {
+  Tool { ..self, low: step, high: step, is_jammed: true }
 }
 
 // The rule for positions: each tool is within its reach, and far enough to the right of the one

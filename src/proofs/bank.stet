@@ -7,7 +7,7 @@ spec fn Bank.rules_out(self, rests: [Rest], marks: [Mark], at: Int, first: Int, 
     if @finishes(positions, rests, marks, at) and at < marks.size {
       every tool in 0..@tools.size {
         if first <= tool < end {
-          @tools[tool].kind != marks[at].kind or positions[tool] != marks[at].step
+          not @tools[tool].works_as(marks[at].kind) or positions[tool] != marks[at].step
         }
       }
     }
@@ -58,7 +58,7 @@ proof fn still_finishes(
 
 spec fn tools_left(tools: [Tool], rest: Rest, kind: Kind) -> Int {
   if rest.next <= rest.end <= tools.size {
-    tools[rest.next..rest.end].count(tool => tool.kind == kind)
+    tools[rest.next..rest.end].count(tool => tool.works_as(kind))
   } else {
     0
   }
@@ -82,13 +82,13 @@ proof fn enough_tools(
   mark = marks[at]
   prove every i in 0..rests.size {
     every tool in rests[i].next..rests[i].end {
-      if bank.tools[tool].kind == mark.kind and positions[tool] == mark.step {
+      if bank.tools[tool].works_as(mark.kind) and positions[tool] == mark.step {
         rests.sum(rest => tools_left(bank.tools, rest, kind))
           >= marks[at..].count(each => each.kind == kind)
       }
     }
   } by {
-    if bank.tools[tool].kind == mark.kind and positions[tool] == mark.step {
+    if bank.tools[tool].works_as(mark.kind) and positions[tool] == mark.step {
       // The same positions finish the later marks without this tool, so the induction applies.
       still_finishes(bank, positions, rests, marks, at, tool)
       enough_tools(bank, positions, left_after(bank.tools, rests, tool, mark), marks, at + 1, kind)
@@ -101,6 +101,6 @@ proof fn uses_up(tools: [Tool], rests: [Rest], rail: Int, tool: Int, mark: Mark,
   require every rest in rests { rest.next <= rest.end <= tools.size }
   require 0 <= rail < rests.size, rests[rail].next <= tool < rests[rail].end
   claim left_after(tools, rests, tool, mark).sum(rest => tools_left(tools, rest, kind))
-      + (if tools[tool].kind == kind { 1 } else { 0 })
+      + (if tools[tool].works_as(kind) { 1 } else { 0 })
     <= rests.sum(rest => tools_left(tools, rest, kind))
 }

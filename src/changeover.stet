@@ -25,7 +25,8 @@ Fault is Shown {
   }
 }
 
-// Each mark has exactly one lowered tool, of the right kind, and no other tool is lowered.
+// Each mark has exactly one lowered tool, which is of the right kind and isn't jammed, and no other
+// tool is lowered.
 pub spec fn makes_exactly(tools: [Tool], setup: Setup, marks: [Mark]) -> Bool {
   setup.positions.size == tools.size
     and every mark in marks {
@@ -43,7 +44,7 @@ pub spec fn makes_exactly(tools: [Tool], setup: Setup, marks: [Mark]) -> Bool {
 }
 
 spec fn is_on(tool: Tool, position: Step, mark: Mark) -> Bool {
-  tool.kind == mark.kind and position == mark.step
+  tool.works_as(mark.kind) and position == mark.step
 }
 
 // A tool of this kind is lowered on this step.
@@ -74,6 +75,7 @@ fn has_right_marks(tools: [Tool], setup: Setup, marks: [Mark]) -> Bool {
     }
 
     if not setup.lowered[at] { continue }
+    if tool.is_jammed { return false }
     mark = Mark { kind: tool.kind, step: setup.positions[at] }
     if not marks.has(mark) or made.any(other => other.step == mark.step) { return false }
     made.push(mark)

@@ -40,3 +40,17 @@ test "a file that the decoder rejects is refused" {
     "the file is damaged"
   )
 }
+
+test "a file that moves or lowers a jammed tool is refused" {
+  var with_jam = tools()
+  with_jam[3] = with_jam[3].jammed_at(0)
+  marks = [Mark { kind: :knife, step: 0 }]
+  expect Changeover.checked(with_jam, start, file_for(start, "v---"), marks).travel().total == 0
+  expect Changeover.checked(with_jam, start, file_for(start, "---v"), marks) fails Fault.wrong_marks
+  expect Changeover.checked(
+    with_jam,
+    start,
+    file_for([0, 10, 20, 1], "v---"),
+    marks,
+  ) fails Fault.misplaced("K1.0")
+}

@@ -123,6 +123,12 @@ test "orders that are known to be possible get their files" (seed: u32, count: T
   expect write_and_check(run.tools, run.start, run.orders).size == 3
 }
 
+test "orders that are possible around jammed tools get their files" (seed: u32, count: ToolCount) {
+  var rng = random.new(seed)
+  run = planted_run(edit rng, count, 3, jams: 3)
+  expect write_and_check(run.tools, run.start, run.orders).size == 3
+}
+
 // Returns an order for one or two sizes of box, of up to four strips in all.
 fn mixed_order(edit rng: random.Rng) -> Order {
   var rows = List<(Strip, Across)>()

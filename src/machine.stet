@@ -200,6 +200,26 @@ fn Machine.of(file: MachineFile) -> Machine {
   }
 }
 
+pub data UnknownTool { name: Text }
+
+// Returns the machine with the named tools jammed at these positions.
+pub fn Machine.with_jammed(self, names: [Text], positions: [Step]) -> Machine {
+  proved require rails.is_safe(@tools, positions)
+
+  known = Set.of(@tools.map(tool => tool.name))
+  for name in names {
+    if not known.has(name) { fail UnknownTool { name } }
+  }
+
+  jammed = Set.of(names)
+  tools = List.filled_by(@tools.size, at => {
+    if jammed.has(@tools[at].name) { @tools[at].jammed_at(positions[at]) } else { @tools[at] }
+  })
+
+  room = rails.room_when_idle(tools) else panic("the positions are still safe")
+  Machine { ..self, tools, home: room.leftmost }
+}
+
 // Returns a number of steps in millimeters, exactly, and with as many places as a step has.
 pub fn Machine.in_mm(self, steps: Int) -> Text {
   zeros = @step_mm.text().size - @step_mm.text().without_trailing_zeros().size

@@ -49,6 +49,20 @@ test "a wrong or misspelled setting is refused" {
   expect Machine.parse(small.replace(right, wrong)) fails json.Error { .. }
 }
 
+test "a jammed tool reaches only where it stands, and the others are as they were" {
+  machine = Machine.parse(small)
+  jammed = machine.with_jammed(["K1", "K1"], [100, 200, 50])
+  expect jammed.tools[0] == Tool { ..machine.tools[0], low: 100, high: 100, is_jammed: true }
+  expect jammed.tools[1..] == machine.tools[1..]
+  expect machine.with_jammed([], [100, 200, 50]) == machine
+}
+
+test "a jammed tool is named exactly as the machine spells it" {
+  machine = Machine.parse(small)
+  name = each("k1", "K1 ", "K", "top", "")
+  expect machine.with_jammed(["K2", name], machine.home) fails UnknownTool { name }
+}
+
 test "millimeters have as many places as a step" {
   expect Machine.parse(small).in_mm(100) == "30.0"
   expect Machine.parse(small.replace("0.3", "0.79375")).in_mm(3) == "2.38125"

@@ -15,7 +15,7 @@ import ./writer
 pub data Refusal { order: Text, line: Size, reason: Reason }
 
 pub type Reason =
-  | too_few(kind: Kind, needed: Int, fitted: Int)
+  | too_few(kind: Kind, needed: Int, working: Int, has_jam: Bool)
   | too_wide
   | too_fine(has_panels: Bool)
   | too_crowded(rail_count: Size, from_mm: Text, to_mm: Text)
@@ -24,8 +24,15 @@ pub type Reason =
 Refusal is Shown {
   fn text(self) -> LogLine {
     reason: LogLine = match @reason {
-      :too_few(kind, needed, fitted) => {
-        "needs {needed} {if needed == 1 { kind.singular } else { kind.plural }}, and the machine has {fitted}"
+      :too_few(kind, needed, working, has_jam) => {
+        tools = if needed == 1 { kind.singular } else { kind.plural }
+        count: LogLine = match (working, has_jam) {
+          (_, false) => "{working}"
+          (1, true) => "1 that isn't jammed"
+          (_, true) => "{working} that aren't jammed"
+        }
+
+        "needs {needed} {tools}, and the machine has {count}"
       }
       :too_wide => "is wider than the ribbon"
       :too_fine(false) => "has a flap or a height of less than one machine step"
@@ -131,18 +138,21 @@ fn marks_for(machine: Machine, order: Order) -> List<Mark> {
   // This comes first, so that a huge count of strips is never laid out.
   for kind in Kind.all {
     needed = tools_needed(kind, order)
-    fitted = machine.tools.count(tool => tool.kind == kind)
+    working = machine.tools.count(tool => tool.works_as(kind))
     prove every setup: Setup {
       every marks: List<Mark> {
         if asks_for(machine, order, marks) and makes_exactly(machine.tools, setup, marks) {
-          needed <= fitted
+          needed <= working
         }
       }
     } by {
       each_mark_needs_a_tool(machine, order, setup, marks, kind)
     }
 
-    if needed > fitted { fail refusal(order, :too_few(kind, needed, fitted)) }
+    if needed > working {
+      has_jam = machine.tools.any(tool => tool.is_jammed)
+      fail refusal(order, :too_few(kind, needed, working, has_jam))
+    }
   }
 
   marks = layout.marks(machine.ribbon, machine.step_mm, order.strips(), order.board) catch e {

@@ -33,6 +33,28 @@ test "a refusal says which order, and why" {
     == "line 2: order A is too crowded: it has 2 lines from 1350.0 mm to 1450.0 mm, and the machine has 1 rail"
 }
 
+fn refusal_with_jam(names: [Text], order: Order) -> Text {
+  machine = Machine.parse(example)
+  refusal_on(machine.with_jammed(names, machine.home), order)
+}
+
+test "a refusal counts only the tools that aren't jammed" {
+  expect refusal_with_jam(["K1"], order_of(6, 200, 150))
+    == "line 2: order A needs 7 knives, and the machine has 6 that aren't jammed"
+  expect refusal_with_jam(["K1"], order_of(5, 200, 150)) == "accepted"
+  expect refusal_with_jam(["K1", "K2", "K3", "K4", "K5", "K6"], order_of(1, 200, 150))
+    == "line 2: order A needs 2 knives, and the machine has 1 that isn't jammed"
+  expect refusal_with_jam(["F1", "R1"], order_of(6, 200, 150))
+    == "line 2: order A needs 12 creasing wheels, and the machine has 10 that aren't jammed"
+  expect refusal_with_jam(["F1"], order_of(7, 100, 100))
+    == "line 2: order A needs 8 knives, and the machine has 7 that aren't jammed"
+}
+
+test "an order is refused if a jammed tool shuts the others in" {
+  expect refusal_with_jam(["K7"], order_of(1, 200, 150))
+    == "line 2: order A can't be set up: no knife can reach the cut at 1575.0 mm and stay clear of the other tools"
+}
+
 // Returns an order of up to three sizes of narrow box, and its lines in whole millimeters.
 fn narrow_order(edit rng: random.Rng, most_across: Int) -> (Order, List<Int>) {
   var rows = List<(Strip, Across)>(), lines: List<Int> = [0]

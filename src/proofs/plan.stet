@@ -99,21 +99,21 @@ proof fn each_mark_needs_a_tool(
     strips.sum(strip => strip.crease_count())
   }
 
-  claim needed <= machine.tools.count(tool => tool.kind == kind)
+  claim needed <= machine.tools.count(tool => tool.works_as(kind))
 
   layout.counts_of_kinds(marks, machine.ribbon, machine.step_mm, strips, order.board)
   places = places_of(machine.tools, setup.positions, kind)
   pigeonhole(marks.filter(mark => mark.kind == kind), mark => Int(mark.step), places)
 }
 
-// Where the tools of one kind stand.
+// Where the working tools of one kind stand.
 spec fn places_of(tools: [Tool], positions: [Step], kind: Kind) -> [Int] {
-  claim result.size == tools.count(tool => tool.kind == kind)
+  claim result.size == tools.count(tool => tool.works_as(kind))
   claim every i in 0..tools.size {
-    if tools[i].kind == kind { result.has(positions.get(i) else 0) }
+    if tools[i].works_as(kind) { result.has(positions.get(i) else 0) }
   }
 
   last = tools.last() else return []
   earlier = places_of(tools[..tools.size - 1], positions, kind)
-  if last.kind == kind { earlier + [Int(positions.get(tools.size - 1) else 0)] } else { earlier }
+  if last.works_as(kind) { earlier + [Int(positions.get(tools.size - 1) else 0)] } else { earlier }
 }

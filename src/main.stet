@@ -1,4 +1,4 @@
-// slitter MACHINE ORDERS --out FOLDER [--from POSITIONS [--after N]]
+// slitter MACHINE ORDERS --out FOLDER [--from POSITIONS [--after N]] [--jammed TOOL]...
 //
 // Writes a setup file for each order, and prints the travel that each changeover needs.
 import cli
@@ -26,15 +26,16 @@ claim never uses files except [io.read_text, save]
 
 // Writes a slitter's setup files for a run of orders.
 data Options {
-  machine: cli.File,  // the machine's rails and tools, in JSON
-  orders: cli.File,   // the orders, in CSV
-  out: cli.File,      // a new or empty folder for the setup files
-  from: cli.File?,    // start where an earlier run's positions.csv ends, and not from home
-  after: Size?,       // start after setup N of that run, and not after its last
+  machine: cli.File,          // the machine's rails and tools, in JSON
+  orders: cli.File,           // the orders, in CSV
+  out: cli.File,              // a new or empty folder for the setup files
+  from: cli.File?,            // start where an earlier run's positions.csv ends, and not from home
+  after: Size?,               // start after setup N of that run, and not after its last
+  jammed: List<cli.AnyText>,  // never move or lower this tool; repeat it for each one
 } where after is none or from is not none, "--after needs --from"
 
 Options is cli.Cli {
-  machine as "MACHINE", orders as "ORDERS", out as "-o --out FOLDER"
+  machine as "MACHINE", orders as "ORDERS", out as "-o --out FOLDER", jammed as "--jammed TOOL"
 }
 
 table Trouble      | exit_code: u8 {
@@ -114,9 +115,14 @@ fn write_setups(options: Options) {
 
   claim if plan.plan failed _ { fails and save never called }
 
-  machine = read(options.machine, text => Machine.parse(text))
-  lineup = read(options.orders, text => orders.parse(text, machine.boards))
-  start = starting_positions(options, machine)
+  described = read(options.machine, text => Machine.parse(text))
+  lineup = read(options.orders, text => orders.parse(text, described.boards))
+  start = starting_positions(options, described)
+  machine = described.with_jammed(options.jammed.map(name => name.text()), start) catch e {
+    name = system.unquoted_line(e.name)  // Quoting would respell a name such as 12" knife.
+    fail Failure { trouble: :bad_input, message: "--jammed {name}: the machine has no such tool" }
+  }
+
   run = plan.plan(machine, start, lineup) catch e {
     fail match e {
       plan.Refusal(refusal) => {

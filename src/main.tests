@@ -244,6 +244,10 @@ test "an order of many narrow strips is made" with scenarios {
 fn plant(knives: Size, wheels: Size) -> Text {
   var listed: List<Text> = [plant_rail("slitter", 100, "K", "knife", knives)]
   if wheels > 0 { listed.push(plant_rail("scorer", 60, "W", "wheel", wheels)) }
+  plant_of(listed)
+}
+
+fn plant_of(listed: [Text]) -> Text {
   `{"step_mm": 0.5, "ribbon": {"from_mm": 100, "to_mm": 1900}, "rails": [`
     + listed.join(", ")
     + `]}`
@@ -261,10 +265,10 @@ const panels_header = "order,across,length_mm,width_mm,height_mm,panels_mm\n"
 const mixed_rows =
   "mix,1,400,201,150,\nmix,2,,,,80.2 + 200.2\nmix,1,,,,400\nmix,1,,,,70+70+90+110\n"
 
-fn run_sheet(machine: Str, sheet: Str) -> CommandResult {
+fn run_sheet(machine: Str, sheet: Str, options: Str = "") -> CommandResult {
   write_file("machine", machine)
   write_file("orders", sheet)
-  run_command("machine orders -o out")
+  run_command("machine orders -o out {options}")
 }
 
 test "one order makes a carton, half-slotted boxes, a plain sheet and a wrap" with scenarios {
@@ -447,5 +451,167 @@ test "strips.csv leaves out a board that's ignored" with scenarios {
     expect run_sheet(plant(3, 4), "{board_header}wine,1,400,200,150,,C\n").exit_code == 0
     expect read_file("out/strips.csv")
       == "{strips_header}1,wine,1,,825.0,1175.0,100.0+150.0+100.0\n"
+  })
+}
+
+fn write_start(steps: [(Str, Int)]) {
+  rows = steps.map(((tool, step)) => "0,{tool},{step}\n")
+  write_file("start", "setup,tool,step\n{rows.join("")}")
+}
+
+// Returns one tool's state and step in each setup.
+fn history(path: Str, tool: Str) -> List<Text> {
+  rows = (read_file(path) else panic("the file wasn't saved")).lines()
+    .map(line => { line.split(',').map(cell => Text(cell)) })
+
+  rows.filter(row => row[3] == tool).map(row => "{row[4]} {row[5]}")
+}
+
+const sheets_header = "order,across,panels_mm\n"
+
+test "a jammed knife is left alone for one run, and is used again in the next" with scenarios {
+  with_tool(() => {
+    write_start([
+      ("K1", 800),
+      ("K2", 1800),
+      ("K3", 2200),
+      ("K4", 3300),
+      ("W1", 600),
+      ("W2", 1400),
+      ("W3", 3000),
+    ])
+
+    jammed_table = """
+      file      order  tools_moved  travel_mm  longest_move_mm
+      0001.slt  pads             3      600.0            400.0
+      total                             600.0
+      """
+    expect run_sheet(plant(4, 3), "{sheets_header}pads,2,500\n", "--from start --jammed K4")
+      == CommandResult { stdout: "{jammed_table}\n" }
+    expect history("out/positions.csv", "K4") == ["jammed 3300", "jammed 3300"]
+    expect history("out/positions.csv", "K3") == ["parked 2200", "cut 3000"]
+    expect Legacy.decode([800, 1800, 2200, 3300, 600, 1400, 3000], saved("out/0001.slt")) == Setup {
+      positions: [1000, 2000, 3000, 3300, 600, 1400, 3000],
+      lowered: [true, true, true, false, false, false, false],
+    }
+
+    write_file("later", "{sheets_header}trays,3,400\n")
+    repaired_table = """
+      file      order  tools_moved  travel_mm  longest_move_mm
+      0001.slt  trays            4      650.0            300.0
+      total                             650.0
+      """
+    expect run_command("machine later -o repaired --from out/positions.csv")
+      == CommandResult { stdout: "{repaired_table}\n" }
+    expect history("repaired/positions.csv", "K4") == ["parked 3300", "cut 3200"]
+  })
+}
+
+test "a knife and a wheel can both be jammed" with scenarios {
+  with_tool(() => {
+    write_start([
+      ("K1", 0),
+      ("K2", 600),
+      ("K3", 1200),
+      ("K4", 1800),
+      ("W1", 400),
+      ("W2", 1000),
+      ("W3", 3900),
+    ])
+
+    sheet = "{panels_header}wine,1,400,200,150,\nwine,1,,,,600\nhalf,2,,,,150+400.5\n"
+    table_text = """
+      file      order  tools_moved  travel_mm  longest_move_mm
+      0001.slt  wine             5     1775.0            575.0
+      0002.slt  half             5      676.5            375.0
+      total                            2451.5
+      """
+    expect run_sheet(plant(4, 3), sheet, "--from start --jammed K1 --jammed W3")
+      == CommandResult { stdout: "{table_text}\n" }
+    expect history("out/positions.csv", "K1") == ["jammed 0", "jammed 0", "jammed 0"]
+    expect history("out/positions.csv", "W3") == ["jammed 3900", "jammed 3900", "jammed 3900"]
+  })
+}
+
+test "a jammed wheel isn't lowered, even though it stands on a crease" with scenarios {
+  listed = [
+    plant_rail("slitter", 100, "K", "knife", 2),
+    plant_rail("front", 60, "F", "wheel", 1),
+    plant_rail("rear", 60, "R", "wheel", 2),
+  ]
+
+  with_tool(() => {
+    write_start([("K1", 1600), ("K2", 2400), ("F1", 1850), ("R1", 200), ("R2", 600)])
+    expect_made(
+      run_sheet(plant_of(listed), "{header}wine,1,400,200,150\n", "--from start --jammed F1"),
+      "0001.slt  wine             4     1650.0            825.0",
+    )
+
+    expect Legacy.decode([1600, 2400, 1850, 200, 600], saved("out/0001.slt")) == Setup {
+      positions: [1650, 2350, 1850, 1850, 2150],
+      lowered: [true, true, false, true, true],
+    }
+  })
+}
+
+test "plain sheets run with every wheel jammed at home, and one named twice" with scenarios {
+  with_tool(() => {
+    options = "--jammed W1 --jammed W2 --jammed W3 --jammed W2"
+    expect_made(
+      run_sheet(plant(4, 3), "{sheets_header}pads,3,450\n", options),
+      "0001.slt  pads             4     3400.0           1375.0",
+    )
+
+    expect history("out/positions.csv", "W2") == ["jammed 120", "jammed 120"]
+  })
+}
+
+test "a tool is jammed where the setup that --after names has it" with scenarios {
+  with_tool(() => {
+    expect run_sheet(plant(3, 0), "{sheets_header}a,2,700\nb,2,300\n").exit_code == 0
+    write_file("rest", "{sheets_header}c,1,600\n")
+    options = "--from out/positions.csv --after 1 --jammed K3"
+    expect run_command("machine rest -o second {options}").exit_code == 0
+    expect history("second/positions.csv", "K3") == ["jammed 3400", "jammed 3400"]
+  })
+}
+
+test "an order that needs a jammed tool is refused" with scenarios {
+  (row, tool, message) = each(
+    ("pads,3,450", "K1", "pads needs 4 knives, and the machine has 3 that aren't jammed"),
+    (
+      "wrap,1,200+300+200+300",
+      "W1",
+      "wrap needs 3 creasing wheels, and the machine has 2 that aren't jammed",
+    ),
+  )
+
+  with_tool(() => {
+    found = run_sheet(plant(4, 3), "{sheets_header}{row}\n", "--jammed {tool}")
+    expect_stopped(found, 1, "line 2: order {message}")
+  })
+}
+
+test "an unknown jammed tool is refused by its name" with scenarios {
+  name = each("k1", "K5", "slitter", "-K1", "Ké", "K1 ", `12" knife`)
+  with_tool(() => {
+    expect run_sheet(plant(4, 3), "{sheets_header}pads,2,500\n", "--jammed '{name}'")
+      == CommandResult {
+        exit_code: 2,
+        stderr: "slitter: --jammed {name}: the machine has no such tool\n",
+      }
+
+    expect read_file_bytes("out/0001.slt") is none
+  })
+}
+
+test "naming a tool as jammed doesn't excuse an unsafe start" with scenarios {
+  with_tool(() => {
+    write_start([("K1", 0), ("K2", 200), ("K3", 4001)])
+    expect run_sheet(plant(3, 0), "{sheets_header}pads,1,500\n", "--from start --jammed K3")
+      == CommandResult {
+        exit_code: 2,
+        stderr: "slitter: start: \"K3\" is out of its reach, or too close to its left neighbor\n",
+      }
   })
 }

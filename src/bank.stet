@@ -25,8 +25,14 @@ pub type Bank {
   pub readonly rails: List<Rest>,
   kinds: List<Kind>,
   idle: Room,
+
+  // How many working tools come before each one, so that a search needn't count them in each state.
+  knives_before: List<Size>,
+  wheels_before: List<Size>,
 }
   claim has_one_spacing_per_rail(@tools)
+  claim are_running_counts(@knives_before, @tools, :knife)
+  claim are_running_counts(@wheels_before, @tools, :wheel)
   claim every positions: List<Step> {
     if is_safe(@tools, positions) { @idle.holds(positions) }
   }
@@ -37,6 +43,22 @@ pub type Bank {
       any rest in @rails { rest.next <= i < rest.end }
     }
   }
+
+spec fn are_running_counts(counts: [Size], tools: [Tool], kind: Kind) -> Bool {
+  counts.size == tools.size + 1
+    and every i in 0..counts.size { counts[i] == tools[..i].count(tool => tool.works_as(kind)) }
+}
+
+fn running_counts(tools: [Tool], kind: Kind) -> List<Size> {
+  claim are_running_counts(result, tools, kind)
+
+  var counts: List<Size> = [0]
+  for at, tool in tools {
+    counts.push(counts[at] + if tool.works_as(kind) { 1 } else { 0 })
+  }
+
+  counts
+}
 
 spec fn is_on_one_rail(tools: [Tool], rest: Rest) -> Bool {
   rest.next <= rest.end <= tools.size
@@ -108,7 +130,14 @@ fn Bank.new(tools: [Tool], kinds: [Kind]) -> Bank {
   }
 
   idle = rails.room_when_idle(tools) else panic("a machine's tools fit on its rails")
-  Bank { tools, rails: whole_rails, kinds, idle }
+  Bank {
+    tools,
+    rails: whole_rails,
+    kinds,
+    idle,
+    knives_before: running_counts(tools, :knife),
+    wheels_before: running_counts(tools, :wheel),
+  }
 }
 
 // Returns the marks that this bank has to make.
@@ -145,7 +174,8 @@ pub fn Bank.after_taking(self, rests: [Rest], tool: Size, mark: Mark) -> List<Re
 
 fn Bank.has_enough_tools(self, rests: [Rest], marks: [Mark]) -> Bool {
   @kinds.all(kind => {
-    left = rests.sum(rest => @tools[rest.next..rest.end].count(tool => tool.works_as(kind)))
+    before = if kind is :knife { @knives_before } else { @wheels_before }
+    left = rests.sum(rest => before[rest.end] - before[rest.next])
     left >= marks.count(mark => mark.kind == kind)
   })
 }

@@ -173,11 +173,22 @@ pub fn Bank.after_taking(self, rests: [Rest], tool: Size, mark: Mark) -> List<Re
 }
 
 fn Bank.has_enough_tools(self, rests: [Rest], marks: [Mark]) -> Bool {
-  @kinds.all(kind => {
-    before = if kind is :knife { @knives_before } else { @wheels_before }
-    left = rests.sum(rest => before[rest.end] - before[rest.next])
-    left >= marks.count(mark => mark.kind == kind)
-  })
+  @kinds.all(kind => @count_left(rests, kind) >= marks.count(mark => mark.kind == kind))
+}
+
+fn Bank.count_left(self, rests: [Rest], kind: Kind) -> Int {
+  claim if every rest in rests { is_on_one_rail(@tools, rest) } {
+    result == rests.sum(rest => tools_left(@tools, rest, kind))
+  }
+
+  before = if kind is :knife { @knives_before } else { @wheels_before }
+  prove every rest in rests {
+    if is_on_one_rail(@tools, rest) {
+      before[rest.end] - before[rest.next] == tools_left(@tools, rest, kind)
+    }
+  }
+
+  rests.sum(rest => before[rest.end] - before[rest.next])
 }
 
 // A unit of work is a look at one tool. These weights were fitted to timings, so that a unit takes

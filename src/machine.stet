@@ -60,6 +60,10 @@ pub type Machine {
   pub readonly boards: List<Board>,
 }
   claim rails.has_one_spacing_per_rail(@tools)
+  // A jammed tool has just one place.
+  claim every tool in @tools {
+    if tool.is_jammed { tool.low == tool.high }
+  }
   // The tools are listed rail by rail.
   claim every j in 0..@tools.size {
     @tools[j].rail < @rail_names.size and every i in 0..j { @tools[i].rail <= @tools[j].rail }
@@ -114,6 +118,7 @@ spec fn RailEntry.describes(self, tool: Tool, entry: ToolEntry, step_mm: Length)
   to = min(@to_mm.units, entry.to_mm?.units else @to_mm.units)
   tool.name == entry.name
     and tool.kind == entry.kind
+    and not tool.is_jammed
     and @spacing_mm.units <= tool.spacing * step < @spacing_mm.units + step
     and from <= tool.low * step < from + step
     and to - step < tool.high * step <= to
@@ -202,9 +207,35 @@ fn Machine.of(file: MachineFile) -> Machine {
 
 pub data UnknownTool { name: Text }
 
-// Returns the machine with the named tools jammed at these positions.
+// This is the other machine, except that just the named tools are jammed at these positions.
+pub spec fn Machine.is_jammed_from(self, other: Machine, names: [Text], positions: [Step]) -> Bool {
+  @step_mm == other.step_mm
+    and @ribbon == other.ribbon
+    and @rail_names == other.rail_names
+    and @boards == other.boards
+    and @tools.size == other.tools.size
+    and positions.size == other.tools.size
+    and every i, tool in other.tools {
+      @tools[i]
+        == if names.has(tool.name) {
+          Tool { ..tool, low: positions[i], high: positions[i], is_jammed: true }
+        } else {
+          tool
+        }
+    }
+}
+
 pub fn Machine.with_jammed(self, names: [Text], positions: [Step]) -> Machine {
   proved require rails.is_safe(@tools, positions)
+  claim succeeds == every name in names {
+    any tool in @tools { tool.name == name }
+  }
+
+  claim if succeeds {
+    result.is_jammed_from(self, names, positions) and rails.is_safe(result.tools, positions)
+  }
+
+  claim if names.is_empty() { succeeds and result == self }
 
   known = Set.of(@tools.map(tool => tool.name))
   for name in names {

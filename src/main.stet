@@ -82,10 +82,14 @@ fn starting_positions(options: Options, machine: Machine) -> List<Step> {
 }
 
 fn write_setups(options: Options) {
-  // A run is for the machine that was read, and has all of the orders that were read with its
-  // boards.
-  claim before save(_, for_machine, _, for_orders, _) {
-    (any Machine.parse(_) returned parsed { parsed == for_machine })
+  spec names = options.jammed.map(name => name.text())
+
+  // A run is for the machine that was read, with the named tools jammed where it starts. It has all
+  // of the orders that were read with the machine's boards.
+  claim before save(_, for_machine, from, for_orders, _) {
+    (any Machine.parse(_) returned parsed {
+      for_machine.is_jammed_from(parsed, names, from) and (names.size > 0 or parsed == for_machine)
+    })
       and any orders.parse(_, boards) returned parsed {
         boards == for_machine.boards and parsed == for_orders
       }
@@ -95,7 +99,7 @@ fn write_setups(options: Options) {
   claim before save(_, for_machine, from, _, _) {
     if options.from is some(file) {
       any positions.read(read_for, text, number) returned found {
-        read_for == for_machine
+        for_machine.is_jammed_from(read_for, names, from)
           and number == options.after
           and found == from
           and any io.read_text(path, _) returned contents {
@@ -103,7 +107,14 @@ fn write_setups(options: Options) {
           }
       }
     } else {
-      from == for_machine.home
+      any Machine.parse(_) returned parsed { from == parsed.home }
+    }
+  }
+
+  // No file moves or lowers a tool that was named as jammed.
+  claim before save(_, for_machine, from, _, run) {
+    every i, tool in for_machine.tools {
+      if names.has(tool.name) { plan.leaves_alone(run, from, i) }
     }
   }
 

@@ -128,6 +128,17 @@ pub spec fn moves_safely(tools: [Tool], checked: Changeover) -> Bool {
   }
 }
 
+// In every setup the tool is raised and where it started, and no file has a move for it, not even
+// one that a later move undoes.
+pub spec fn leaves_alone(run: [Changeover], start: [Step], tool: Int) -> Bool {
+  0 <= tool < start.size and every checked in run {
+    checked.after.positions.size == start.size
+      and checked.after.positions[tool] == start[tool]
+      and not checked.after.lowered[tool]
+      and writer.has_no_move_for(checked.file, start.size, tool)
+  }
+}
+
 fn marks_for(machine: Machine, order: Order) -> List<Mark> {
   claim if succeeds {
     asks_for(machine, order, result) and not is_crowded(machine, order)
@@ -215,6 +226,14 @@ pub fn plan(machine: Machine, start: [Step], orders: [Order]) -> List<Changeover
     every changeover in result {
       was_decoded(changeover) and moves_safely(machine.tools, changeover)
     }
+  }
+
+  claim if succeeds {
+    every i, tool in machine.tools {
+      if tool.is_jammed { leaves_alone(result, start, i) }
+    }
+  } by {
+    jammed_tools_are_left_alone(result, machine, start, orders)
   }
 
   // An order is only refused if no setup at all would make it.

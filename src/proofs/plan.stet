@@ -1,5 +1,5 @@
-// What a setup that makes an order does to each strip, and why an order can be refused by counting
-// tools, before it's laid out.
+// What a setup that makes an order does to each strip, why a run leaves its jammed tools alone, and
+// why an order can be refused by counting tools, before it's laid out.
 part of plan
 
 spec fn line_of(machine: Machine, order: Order, strip: Int, nth: Int) -> Int {
@@ -81,6 +81,45 @@ pub proof fn no_wheel_touches_a_plain_sheet(
   claim not has_line(machine.tools, setup, :wheel, step)
 
   each_strip_gets_its_own_lines(machine, setup, order, strip, step)
+}
+
+proof fn jammed_tools_are_left_alone(
+  run: [Changeover],
+  machine: Machine,
+  start: [Step],
+  orders: [Order],
+) {
+  require is_safe(machine.tools, start), carries_out(run, machine, start, orders)
+  require every checked in run { moves_safely(machine.tools, checked) }
+  claim every i, tool in machine.tools {
+    if tool.is_jammed { leaves_alone(run, start, i) }
+  }
+
+  prove every i, tool in machine.tools {
+    every at in 0..run.size {
+      if tool.is_jammed {
+        not run[at].after.lowered[i] and writer.has_no_move_for(run[at].file, start.size, i)
+      }
+    }
+  } by {
+    if tool.is_jammed { is_left_alone(run[at], machine, orders[at], i) }
+  }
+}
+
+proof fn is_left_alone(checked: Changeover, machine: Machine, order: Order, tool: Int) {
+  require makes(machine, checked.after, order), moves_safely(machine.tools, checked)
+  require 0 <= tool < machine.tools.size, machine.tools[tool].is_jammed
+  claim not checked.after.lowered[tool]
+  claim writer.has_no_move_for(checked.file, machine.tools.size, tool)
+
+  prove every planned: List<Step> {
+    if is_safe(machine.tools, planned)
+        and writer.lists_moves(checked.file, checked.before, planned) {
+      writer.has_no_move_for(checked.file, machine.tools.size, tool)
+    }
+  } by {
+    writer.no_move_for_a_still_tool(checked.file, checked.before, planned, tool)
+  }
 }
 
 proof fn each_mark_needs_a_tool(

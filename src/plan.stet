@@ -1,6 +1,7 @@
 // Takes a run of orders all the way to its checked setup files.
 part proofs/plan
 
+import ./bank { covers_safely }
 import ./changeover { Changeover, has_line, makes_exactly }
 import ./choice
 import ./crowding
@@ -248,6 +249,7 @@ pub fn plan(machine: Machine, start: [Step], orders: [Order]) -> List<Changeover
   write_and_check(machine.tools, start, marks) catch failure {
     match failure {
       choice.Impossible(e) => {
+        proof no_setup_makes(machine, orders[e.order], marks[e.order])
         fail refusal(orders[e.order], :no_tool(e.mark.kind, machine.in_mm(e.mark.step)))
       }
       choice.Undecided(e) => {

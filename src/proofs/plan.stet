@@ -122,6 +122,13 @@ proof fn is_left_alone(checked: Changeover, machine: Machine, order: Order, tool
   }
 }
 
+// An order asks for just one list of marks, so it can't be made if those can't be covered.
+proof fn no_setup_makes(machine: Machine, order: Order, marks: [Mark]) {
+  require asks_for(machine, order, marks)
+  require every positions: List<Step> { not covers_safely(machine.tools, positions, marks) }
+  claim cannot_make(machine, order)
+}
+
 proof fn each_mark_needs_a_tool(
   machine: Machine,
   order: Order,

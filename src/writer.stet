@@ -119,11 +119,6 @@ pub spec fn has_no_move_for(file: [u8], tool_count: Size, tool: Int) -> Bool {
   every i in 0..count { file.le16(count_at + 2 + 6 * i) != tool }
 }
 
-pub proof fn no_move_for_a_still_tool(file: [u8], before: [Step], after: [Step], tool: Int) {
-  require lists_moves(file, before, after), 0 <= tool < before.size, before[tool] == after[tool]
-  claim has_no_move_for(file, before.size, tool)
-}
-
 // Returns the file that takes the tools from one set of positions to the next setup.
 pub fn encode(before: [Step], after: Setup) -> List<u8> {
   require before.size <= max_tools, after.positions.size == before.size

@@ -111,15 +111,6 @@ proof fn is_left_alone(checked: Changeover, machine: Machine, order: Order, tool
   require 0 <= tool < machine.tools.size, machine.tools[tool].is_jammed
   claim not checked.after.lowered[tool]
   claim writer.has_no_move_for(checked.file, machine.tools.size, tool)
-
-  prove every planned: List<Step> {
-    if is_safe(machine.tools, planned)
-        and writer.lists_moves(checked.file, checked.before, planned) {
-      writer.has_no_move_for(checked.file, machine.tools.size, tool)
-    }
-  } by {
-    writer.no_move_for_a_still_tool(checked.file, checked.before, planned, tool)
-  }
 }
 
 // An order asks for just one list of marks, so it can't be made if those can't be covered.

@@ -23,7 +23,7 @@ def cells(sizes):
     return f",,,{sizes[0]}" if len(sizes) == 1 else f"900,{sizes[0]},{sizes[1]},"
 
 
-def answer(rails, rows, seconds=MAX_SECONDS, earlier=()):
+def answer(rails, rows, seconds=MAX_SECONDS, earlier=(), jammed=()):
     """Returns the exit code for one order, and its travel if it's made.
 
     A rail is its pattern and its spacing, and a row is its strips, and then their width and height
@@ -50,7 +50,8 @@ def answer(rails, rows, seconds=MAX_SECONDS, earlier=()):
     )
 
     done = subprocess.run(
-        [os.environ["PROGRAM"], "machine.json", "orders.csv", "--out", "run"],
+        [os.environ["PROGRAM"], "machine.json", "orders.csv", "--out", "run"]
+        + [f"--jammed={name}" for name in jammed],
         capture_output=True, text=True,
         preexec_fn=lambda: resource.setrlimit(resource.RLIMIT_CPU, (seconds, seconds)),
     )
@@ -99,6 +100,11 @@ assert answer([("K" + "W" * 14 + "K", spacing) for spacing in spacings], [(1, wr
 random.seed(1)
 codes = [answer(*crowded_case())[0] for _ in range(6)]
 assert codes == [5, 5, 0, 0, 5, 1], codes
+
+# Jammed tools get the same limit, and a shortage of working ones is found without a search.
+assert answer([OWNERS_RAIL] * 8, [(30, 40, 40)], jammed=["K0-0", "W1-1"]) == (5, None)
+knives = [f"K{rail}-{at}" for rail in range(5) for at in (0, 3)]
+assert answer([OWNERS_RAIL] * 8, [(30, 40, 40)], jammed=knives, seconds=1) == (1, None)
 
 # The limit holds on larger machines too, where each state of the search is larger or slower.
 assert answer([OWNERS_RAIL] * 40, [(40, 5.6, 3.3)], seconds=60) == (5, None)

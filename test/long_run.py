@@ -1,5 +1,5 @@
 #!/usr/bin/env python3
-"""Runs the built program on a long run, a crowded machine and the largest machine.
+"""Runs the built program on long runs, jammed tools, a crowded machine and the largest machine.
 
 The files are checked here from legacy/slit.h's description alone, in exact fractions, and one move
 at a time. A row of an order is its strips across, and then a carton's width and height or a list
@@ -27,6 +27,7 @@ class Machine:
         gap = -(-self.spacing // self.step)
         self.positions = [at * gap for pattern in patterns for at in range(len(pattern))]
         self.lowered = 0
+        self.jammed = set()
         rails = [
             {
                 "name": f"rail{rail}", "from_mm": 0, "to_mm": RAIL_END,
@@ -49,6 +50,7 @@ class Machine:
         Path("machine.json").write_text(json.dumps(description))
 
     def move(self, tool, distance):
+        assert self.names[tool] not in self.jammed
         self.positions[tool] += distance
         assert 0 <= self.positions[tool] * self.step <= RAIL_END
         for right in (tool, tool + 1):
@@ -64,6 +66,8 @@ class Machine:
         assert file[-4:] == struct.pack("<I", zlib.crc32(file[:-4]))
         moves_at = 10 + (count + 7) // 8
         self.lowered = int.from_bytes(file[10:moves_at], "little")
+        for at, name in enumerate(self.names):
+            assert not (name in self.jammed and self.lowered >> at & 1)
         moves = list(struct.iter_unpack("<Hi", file[moves_at + 2:-4]))
         assert file[moves_at:moves_at + 2] == struct.pack("<H", len(moves))
         for tool, distance in moves:
@@ -80,6 +84,8 @@ class Machine:
         for at, (rail, kind) in enumerate(self.tools):
             row = next(rows)
             state = {"K": "cut", "W": "crease"}[kind] if setup and self.lowered >> at & 1 else "parked"
+            if self.names[at] in self.jammed:
+                state = "jammed"
             assert (row["setup"], row["order"], row["state"]) == (str(setup), order, state)
             assert (row["rail"], row["tool"]) == (f"rail{rail}", self.names[at])
             assert int(row["step"]) == self.positions[at]
@@ -121,7 +127,7 @@ def cells(sizes):
     return f",,,{'+'.join(sizes[0])}" if len(sizes) == 1 else f"900,{sizes[0]},{sizes[1]},"
 
 
-def check_run(machine, orders, folder, *options, boards=None):
+def check_run(machine, orders, folder, *options, boards=None, jammed=()):
     """Returns the run's total travel, in millimeters. `boards` has each order's board."""
     boards = boards or [""] * len(orders)
     rows = [
@@ -131,6 +137,8 @@ def check_run(machine, orders, folder, *options, boards=None):
     header = "order,across,length_mm,width_mm,height_mm,panels_mm,board\n"
     Path("orders.csv").write_text(header + "".join(rows))
     command = [os.environ["PROGRAM"], "machine.json", "orders.csv", "--out", folder, *options]
+    command += [f"--jammed={name}" for name in jammed]
+    machine.jammed = set(jammed)
     printed = subprocess.check_output(command, text=True, timeout=120).splitlines()
 
     files = sorted(Path(folder).glob("*.slt"))
@@ -198,8 +206,20 @@ boards = random.choices(["", *BOARDS], k=500)
 check_run(plant, mixed_orders(500), "mixed", boards=boards)
 check_run(plant, mixed_orders(50), "rush", "--from", "mixed/positions.csv", boards=boards)
 
+# Two tools jam in the middle of the ribbon, and a spare at its rail's end. Once they're repaired,
+# the two go back to work.
+spare = Machine("0.79375", 55, ["K" * 5, "K" * 5, "W" * 6, "W" * 6, "W" * 6])
+check_run(spare, random_orders(20), "morning")
+jammed = ["K0-2", "W2-3", "W3-0"]
+check_run(spare, random_orders(500), "noon", "--from", "morning/positions.csv", jammed=jammed)
+check_run(spare, random_orders(50), "repaired", "--from", "noon/positions.csv")
+repaired = Path("repaired/positions.csv").read_text()
+assert ",K0-2,cut," in repaired and ",W2-3,crease," in repaired
+
 # This order once took gigabytes to plan.
 check_run(Machine("0.1", 110, ["KWW" * 4 + "K"] * 6), [[(18, "63", "63")]], "crowded")
 
 # A setup file can't hold more tools than this.
 check_run(Machine("0.01", "0.01", ["KWW" * 21_845]), [[(1, "200", "200")]], "largest")
+largest = Machine("0.01", "0.01", ["KWW" * 21_845])
+check_run(largest, [[(1, "200", "200")]], "largest-jammed", jammed=largest.names[:30_000])

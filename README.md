@@ -41,6 +41,29 @@ left as it can go. To start where an earlier run ended, or after one of its setu
 | 4 | A file failed its check, which is a bug. Nothing is saved. |
 | 5 | One of the orders is undecided: it may or may not fit. Try fewer or wider strips. Nothing is saved. |
 
+## A jammed tool
+
+Say that K1 jams after Monday's second setup. Put the remaining orders in a file, such as
+[examples/rest.csv](examples/rest.csv), and name the tool exactly as the machine spells it:
+
+    out/slitter examples/machine.json examples/rest.csv --out rest --from monday/positions.csv --after 2 --jammed K1
+
+It prints:
+
+    file      order   tools_moved  travel_mm  longest_move_mm
+    0001.slt  books            15     1975.0            445.0
+    0002.slt  pizza            16     1995.0            255.0
+    0003.slt  moving            7     1395.0            420.0
+    total                             5365.0
+
+The tool stays raised where the run starts it, and rest/positions.csv gives its state as `jammed` in
+every setup. If it stuck partway through a move, write the real steps in the `--from` file. Give
+`--jammed` once for each tool. It lasts for one run, so name the tool again until it's repaired.
+
+The other tools on its rail can't pass it, and keep their spacing from it. So an order may be refused
+even though enough tools still work. With `--jammed K7`, the books are: K7 stands at 2400 mm, and no
+other knife can get to their cut at 2325 mm.
+
 ## Sheets, wraps and cartons in board
 
 [examples/shift.csv](examples/shift.csv) has cartons in C board and plain sheets, and then a carton
@@ -116,7 +139,10 @@ them says that the program doesn't crash, or how long it takes.
 **Proved**
 - The tools and boards are those in the machine's file, in its order. The tools' spacing and reach are
   rounded to the safe side, by less than a step. Home has each tool as far left as it can go.
-- A run is for that machine, and has all of the orders that were read.
+- A run is for that machine, and has all of the orders that were read. Just the tools that
+  `--jammed` names are jammed, each where the run starts it. With none named, the machine is unchanged.
+- No saved file has a move for a jammed tool. In every setup that passes the check below, that tool
+  is raised and on the step where it started.
 - A run starts from home, or with `--from`, at exactly the steps that the file lists for the setup
   that was asked for. A start that's unsafe or leaves out a tool is refused.
 - An order's cuts and creases are those of its own rows and board, centered on the ribbon. Each edge
@@ -128,9 +154,10 @@ them says that the program doesn't crash, or how long it takes.
 - The strips that are worked out for strips.csv are those of the decoded setup. They run from its
   first cut to its last, and each has just the creases that the lowered wheels make in it. No line
   is listed twice, and their panels, in steps, are the distances between those lines.
-- An order is only refused if no safe setup at all has tools on those steps, or its strips are wider
-  than the ribbon, or two of its lines fall on one step. That holds for a machine of any size.
-  Giving up on an order is never reported as a refusal, and neither one saves anything.
+- An order is only refused if no safe setup at all has working tools on those steps and any jammed
+  ones where they stand, or its strips are wider than the ribbon, or two of its lines fall on one
+  step. That holds for a machine of any size. Giving up on an order is never reported as a refusal,
+  and neither one saves anything.
 - A run is always refused if one of its orders has more lines than there are rails, on steps that
   span less than the smallest spacing.
 - The choice of tools always comes to an end, and a search remembers no more partial setups than its
@@ -143,19 +170,22 @@ them says that the program doesn't crash, or how long it takes.
 
 **Checked on every run:** the old decoder, starting from where it left the previous file, finds
 every tool safely placed, one lowered tool of the right kind on each of that order's cuts and
-creases, and no other tool lowered. It's proved that a run is only saved if it has a file for each
-order, in sequence, and each has passed this check against its own order's strips.
+creases, and no other tool lowered. It finds each jammed tool raised, and where it started. It's
+proved that a run is only saved if it has a file for each order, in sequence, and each has passed
+this check against its own order's strips.
 
 **Only tested**
 - An order that's neither refused nor undecided does get its file, with no crash and no failed check.
-  This is tried on drawn machines of up to 24 tools, with orders that are known to be possible.
+  This is tried on drawn machines of up to 24 tools, with and without jams, and with orders that
+  are known to be possible.
 - An order is only undecided if its own allowance ran out before a way to make it was found.
 - The limits of 10 seconds and 2 GB.
-- The reason that a refusal gives, the order that's named as undecided, and the exit codes' numbers.
+- The reason that a refusal gives and its count of working tools, the order that's named as
+  undecided, the message for an unknown `--jammed` name, and the exit codes' numbers.
 - Reading JSON, CSV and `panels_mm`, skipping blank rows, gathering rows into orders, finding each
   order's board, and the C code.
-- Writing the reports, including strips.csv's numbering, names and millimeters, and that
-  positions.csv reads back as it was written.
+- Writing the reports, including strips.csv's numbering, names and millimeters, the state `jammed`
+  in positions.csv, and that positions.csv reads back as it was written.
 - The new writer's bytes are the same as the old one's.
 - Parking ahead adds no travel, and makes no changeover's longest move longer.
 - The folder gets the checked files under the right numbers. It's saved whole or not at all, even if
@@ -169,6 +199,9 @@ the very best one even with four tools. The tests fail if any of these results g
 | 300 drawn, with up to 5 tools on rails of 10 places | 4 or 6 | Always the least possible. |
 | 210 drawn, with 4 to 10 tools on rails of 1,000 steps | 6 | The least in 203 runs, and at most 7% more in the rest. In all, 0.1% more. |
 | 18 drawn, with 6 or 7 knives | 100, with a few that keep coming back | At most 1% above the least. |
+| 150 drawn, with up to 5 tools, one or two of them jammed | 4 | Always the least possible. |
+| 140 drawn, with 4 to 10 tools, one or two of them jammed | 6 | The least in 139 runs, and at most 4% more in the other. |
+| 18 drawn, with 6 or 7 tools, one of them jammed | 100, with a few that keep coming back | Always the least possible. |
 | The example, with 19 tools | 200 | 95.7 m. The knives' share is 0.11% above their least. The wheels' least isn't known. |
 | One like it, with steps of 1/32 in | 10,000 | 3,711 m. The least isn't known. |
 

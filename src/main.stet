@@ -31,7 +31,7 @@ data Options {
   out: cli.File,              // a new or empty folder for the setup files
   from: cli.File?,            // start where an earlier run's positions.csv ends, and not from home
   after: Size?,               // start after setup N of that run, and not after its last
-  jammed: List<cli.AnyText>,  // never move or lower this tool; repeat it for each one
+  jammed: List<cli.AnyText>,  // a tool that mustn't be moved or lowered in this run
 } where after is none or from is not none, "--after needs --from"
 
 Options is cli.Cli {

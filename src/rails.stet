@@ -21,8 +21,12 @@ pub data Tool {
   is_jammed: Bool = false,
 }
 
-// A jammed tool can't be lowered, so it makes no line of either kind.
-pub fn Tool.works_as(self, kind: Kind) -> Bool { @kind == kind and not @is_jammed }
+pub fn Tool.works_as(self, kind: Kind) -> Bool {
+  // A jammed tool can't be lowered, so it makes no line. Any other makes those of its own kind.
+  claim if @is_jammed { not result } else { result == (@kind == kind) }
+
+  @kind == kind and not @is_jammed
+}
 
 // A jammed tool reaches only the step that it stands on. So no safe positions move it, and its
 // neighbors have to keep their spacing from there.

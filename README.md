@@ -132,60 +132,69 @@ column is ignored. A column that's left out counts as empty, and blank rows are 
 
 ## How sure it is
 
-The proofs start from the rows and fields that were read from the input files. They end at the run
-that's handed over to be saved, and they take the C decoder's word for what a file does. None of
-them says that the program doesn't crash, or how long it takes.
+The proofs start once the input files have been read and their rows gathered into orders. They end
+where the run is handed over to be saved. None of them says that the program doesn't crash, or how
+much time or memory it takes.
+
+They take two things on trust: that the tools really stand where the run starts them, and that a
+file does what the C decoder says. That decoder is a stand-in, so **don't send these files to a real
+machine** until its own decoder has taken the place of legacy/slit.c.
+
+Below, a *line* is a cut or a crease. Positions are *safe* if each rail's tools are in order, at
+least their spacing apart, and within their reach.
+
+**Checked on every run**
+- The tools that were chosen for an order have room on their rails. If they didn't, the program
+  would crash before saving anything.
+- Each file goes through the old decoder, from where the previous file left the tools. Every tool
+  has to end up safe, with one lowered tool of the right kind on each of the order's lines, and no
+  other lowered. A jammed tool has to be raised, and where it started.
 
 **Proved**
-- The tools and boards are those in the machine's file, in its order. The tools' spacing and reach are
-  rounded to the safe side, by less than a step. Home has each tool as far left as it can go.
-- A run is for that machine, and has all of the orders that were read. Just the tools that
-  `--jammed` names are jammed, each where the run starts it. With none named, the machine is unchanged.
-- No saved file has a move for a jammed tool. In every setup that passes the check below, that tool
-  is raised and on the step where it started.
-- A run starts from home, or with `--from`, at exactly the steps that the file lists for the setup
-  that was asked for. A start that's unsafe or leaves out a tool is refused.
-- An order's cuts and creases are those of its own rows and board, centered on the ribbon. Each edge
-  has one cut, shared by the strips beside it, and a strip has a crease between each two panels. A
-  board's allowances go on cartons, and never on `panels_mm`. Each line is on the step nearest to its
-  exact place, allowances included.
-- In a setup that passes the check below, each strip gets its own creases, and no other tool is
-  lowered between its two cuts. No wheel touches a plain sheet, even at its edges.
-- The strips that are worked out for strips.csv are those of the decoded setup. They run from its
-  first cut to its last, and each has just the creases that the lowered wheels make in it. No line
-  is listed twice, and their panels, in steps, are the distances between those lines.
-- An order is only refused if no safe setup at all has working tools on those steps and any jammed
-  ones where they stand, or its strips are wider than the ribbon, or two of its lines fall on one
-  step. That holds for a machine of any size. Giving up on an order is never reported as a refusal,
-  and neither one saves anything.
-- A run is always refused if one of its orders has more lines than there are rails, on steps that
-  span less than the smallest spacing.
-- The choice of tools always comes to an end, and a search remembers no more partial setups than its
-  allowance pays for.
-- The planned positions keep each rail's tools in order, at their spacing and within their reach,
-  and put each chosen tool on its mark.
-- That order and spacing also hold on the way from one planned setup to the next, whether the tools
-  move one at a time in the order that the saved file lists them, or all at once at the same speed.
-- The travel that's worked out for a changeover, in steps, is that between its decoded positions.
-
-**Checked on every run:** the old decoder, starting from where it left the previous file, finds
-every tool safely placed, one lowered tool of the right kind on each of that order's cuts and
-creases, and no other tool lowered. It finds each jammed tool raised, and where it started. It's
-proved that a run is only saved if it has a file for each order, in sequence, and each has passed
-this check against its own order's strips.
+- A run is only saved if every order that was read has its file, in sequence, and each file has
+  passed the decoder's check.
+- The tools and boards are those in the machine's file, in its order. Spacing and reach are rounded
+  to the safe side, by less than a step.
+- A run starts from home, where each tool is as far left as it can go. With `--from`, it starts at
+  exactly the steps that the file lists for the setup you asked for. A start that's unsafe or leaves
+  out a tool isn't accepted.
+- Just the tools that `--jammed` names are jammed, and no saved file moves or lowers one. With none
+  named, the machine is unchanged.
+- An order's lines are those of its own rows and board, centered on the ribbon. Neighboring strips
+  share one cut, and a strip has a crease between each two panels. A board's allowances go on
+  cartons, and never on `panels_mm`. Each line is on the step nearest to its exact place.
+- In a saved setup, each strip gets its own creases, and no other tool is lowered between its two
+  cuts. No wheel touches a plain sheet, even at its edges.
+- Parking the idle tools keeps every position safe, and leaves each working tool on its line.
+- The tools are also safe during a changeover, if they move one at a time in the order that the file
+  lists them, or all start together and move at the same speed.
+- An order is only refused (exit code 1) if it's wider than the ribbon, two of its lines fall on one
+  step, or no safe setup puts working tools on all of its lines. That's with the order centered, and
+  any jammed tools where they stand.
+- A run is always refused if one of its orders has more lines than there are rails, over a stretch
+  shorter than the smallest spacing.
+- The search for tools always ends. If it gives up on an order (exit code 5), that's never reported
+  as a refusal. A run that's refused or undecided saves nothing.
+- The strips that are worked out for strips.csv are those of the decoded setup, from its first cut
+  to its last. Each has just the creases that the lowered wheels make in it, and no line is listed
+  twice. Its panels, in steps, are the distances between those lines.
+- The travel that's worked out for a changeover, in steps, is the distance that its tools move
+  between the decoded positions.
 
 **Only tested**
 - An order that's neither refused nor undecided does get its file, with no crash and no failed check.
   This is tried on drawn machines of up to 24 tools, with and without jams, and with orders that
   are known to be possible.
 - An order is only undecided if its own allowance ran out before a way to make it was found.
-- The limits of 10 seconds and 2 GB.
+- The limits of 10 seconds and 2 GB. All that's proved is that the search is charged for each
+  partial setup that it remembers, and can't remember more than its allowance pays for.
 - The reason that a refusal gives and its count of working tools, the order that's named as
   undecided, the message for an unknown `--jammed` name, and the exit codes' numbers.
 - Reading JSON, CSV and `panels_mm`, skipping blank rows, gathering rows into orders, finding each
   order's board, and the C code.
-- Writing the reports, including strips.csv's numbering, names and millimeters, the state `jammed`
-  in positions.csv, and that positions.csv reads back as it was written.
+- Writing the travel table and the three CSV files: which setup a row is about, its names, every
+  figure in millimeters, the total, and each tool's state, such as `jammed`. Also that positions.csv
+  reads back as it was written.
 - The new writer's bytes are the same as the old one's.
 - Parking ahead adds no travel, and makes no changeover's longest move longer.
 - The folder gets the checked files under the right numbers. It's saved whole or not at all, even if

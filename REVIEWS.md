@@ -71,3 +71,82 @@ These follow from rules or gaps that README.md or NOTES.md names, and could hurt
   in names, odd numbers, and files that were cut short, joined, piped in or reached through a link.
 - `--out` as a link, a file, a full folder and a folder inside a run. Six runs into one folder at
   once, and a full standard output.
+
+## 2027-01-09, a second review, at 78060c2
+
+I looked where the review above didn't, and mostly at ordinary cartons on machines with tools to
+spare. I found one more bug, which also wastes travel. I saw no wrong cut or crease, lost file or
+crash. The code hasn't changed, so the bug above is still open.
+
+"Three rails" and "four rails" below are the six-rail machine with fewer rails.
+
+### Bug: two boxes that take turns can get many times the travel they need
+
+**Input.** Three rails, and 200 orders in which these two boxes take turns:
+
+    order,across,length_mm,width_mm,height_mm
+    o1,3,300,180,120
+    o2,3,300,240,490
+    o3,3,300,180,120
+    ...
+
+**The right answer** is about 13 m in all, since each box can keep tools of its own. The program
+finds that itself if the run is split: the first 20 orders take 12,770 mm, and the other 180,
+`--from` there, take 375 mm. NOTES.md allows more than the least only "so long as README.md says how
+far off it can be". README.md calls its figures samples, but its worst for two boxes taking turns is
+39% more, and nothing in it suggests six times as much.
+
+**The program** exits with 0, and takes 75,075 mm. It's still moving 10 tools by 330 mm in the last
+changeover, so the waste grows with the run: 1,000 orders take 339,075 mm, or 26 times as much.
+
+**It happens on examples/machine.json too.** With `4,500,370,190` and `2,500,440,480` taking turns,
+200 orders take 38,245 mm, and 1,000 take 130,245 mm. Either run can be done in 20,150 mm. To see
+that, put one more order in front, with a row of one strip for each of these `panels_mm`. It takes
+20,150 mm, and nothing moves after it.
+
+    185+15   175+45+140   185+155+35+185   185+35+155+185   140+45+175   15+185
+
+I drew pairs of ordinary cartons that one set of positions can serve, and ran 200 orders of each
+pair from home. This compares their travel with going to such positions once:
+
+| Machine | Pairs | Over 39% more | Worst |
+|-|-|-|-|
+| The example | 700 | 19 | 2.0 times |
+| Three rails | 400 | 119 | 5.9 times |
+| The six-rail machine | 141 | 12 | 3.4 times |
+| Two rails of 7 knives, and two of 10 wheels | 300 | 56 | 2.3 times |
+
+### For the owner to decide
+
+1. **May one ordinary order take a third more travel than it needs?** On four rails,
+   `a,5,300,160,220` takes 11,680 mm from home. With the first rail's 11th tool named as `--jammed`,
+   it takes only 8,860 mm. About a quarter of 200 drawn single orders were over 10% above a known
+   plan, both on four rails and on the six-rail machine, where the worst was 22%. None was on the
+   example. README.md's worst for a short run is 10%, but it has no figure for machines like these.
+2. **Should a cell with a line break in it be refused, or get a warning?** Ditto marks typed into a
+   column that's ignored can swallow an order. This exits with 0, and has no file for c:
+
+       order,across,length_mm,width_mm,height_mm,note
+       a,1,400,300,200,rush
+       b,1,400,300,250,"
+       c,1,400,300,260,"
+
+   It's valid CSV, and a spreadsheet would have quoted the marks, so it takes a file edited by hand.
+
+### What I tried
+
+- 480 runs of two to four boxes taking turns on six machines, besides those in the table. Started on
+  positions that serve all of their boxes, none moved a tool.
+- 529 ordinary single orders on nine machines, each run twice in a row, again `--from` its own end,
+  and with tools jammed. None moved a tool for a repeat, so I didn't see the first review's bug there.
+- 794 single orders against a copy of the program, not committed, that keeps 20,000 drafts.
+- 700 drawn orders, mostly crowded, on two to eight rails of up to 60 tools. None was undecided in
+  under 2 s, and none took over 6 s. On eight rails of 16, an order of up to 128 lines with 64 more
+  orders to look ahead at took under 5 s.
+- 100,000 orders on the example, which took 5 minutes and 0.4 GB. Time grows in step with the orders,
+  and `--from` read the 78 MB positions.csv in under 1 s.
+- Some 80 odd inputs: stray quotes, lone CRs, repeated columns and JSON fields, other encodings and
+  separators, mistyped `panels_mm`, and steps from 0.000002 to 100 mm.
+- The release build through a link and the PATH, and without slitter.foreign. Repeated and
+  mistyped options, odd folder names, closed standard streams, and three kinds of signal in the
+  middle of a save. Each signal left no folder, and the next run cleared the hidden partial one.

@@ -615,3 +615,38 @@ test "naming a tool as jammed doesn't excuse an unsafe start" with scenarios {
       }
   })
 }
+
+const carton_header = "order,across,length_mm,width_mm,height_mm"
+
+test "a capital or a no-break space in its heading doesn't lose the board" with scenarios {
+  heading = each("Board", "board\u{a0}")
+  with_tool(() => {
+    expect_made(
+      run_sheet(plant_with_boards(), "{carton_header},{heading}\nwine,2,400,200,150,C\n"),
+      "0001.slt  wine             7     6340.0           1162.0",
+    )
+
+    expect saved("out/strips.csv").contains(",102.0+158.0+102.0\n")
+  })
+}
+
+test "every heading may have capitals, and other columns are still ignored" with scenarios {
+  headings = "ORDER,Across,Length_mm,Width_mm,Height_mm,Panels_MM,board\u{a0},Note,note"
+  rows = "mix,1,400,200,150,,B,rush,\"see Sales, then ship\"\nmix,1,,,,100+200+100,B,,"
+  with_tool(() => {
+    expect_made(
+      run_sheet(plant_with_boards(), "{headings}\n{rows}"),
+      "0001.slt  mix              7     6278.5           1179.5",
+    )
+  })
+}
+
+test "two headings for the board are refused" with scenarios {
+  with_tool(() => {
+    expect_stopped(
+      run_sheet(plant_with_boards(), "{carton_header},board,Board\nwine,2,400,200,150,B,C\n"),
+      2,
+      "two columns have the same name, on line 1",
+    )
+  })
+}

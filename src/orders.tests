@@ -1,4 +1,5 @@
 import csv
+import random
 
 const header = "order,across,length_mm,width_mm,height_mm\n"
 
@@ -223,4 +224,42 @@ test "the first row that names an unknown board is refused" {
 
 test "if the machine lists no boards, the column is ignored" {
   expect boards_of(["A,C", "A,E", "A,"], []) == [none]
+}
+
+const known_headings: List<Text> = [
+  "order", "across", "length_mm", "width_mm", "height_mm", "panels_mm", "board",
+]
+
+const unseen: List<Text> = ["", "", " ", "\t", "\u{a0}", "\u{3000} ", "\u{200b}", "\u{feff}"]
+
+// Returns the heading with any of its letters in capitals, and with what doesn't show around it.
+fn respelled(edit rng: random.Rng, heading: Str) -> Text {
+  var text = copy unseen[rng.below(unseen.size)]
+  for at in 0..heading.size {
+    letter = heading[at..at + 1]
+    text.add(if rng.below(3) == 0 { letter.upper_ascii() } else { letter })
+    if rng.below(20) == 0 { text.add("\u{ad}") }
+  }
+
+  text + unseen[rng.below(unseen.size)]
+}
+
+// Every column changes what these rows make, and the last two are ignored.
+fn under(headings: [Text]) -> Text {
+  "{headings.join(",")},Note,note\nA,2,400,200,150,,C,x,y\nB,3,,,,150+400,B,x,y\n"
+}
+
+test "capitals in a heading, or spaces around it, never change the orders" (seed: u32) {
+  var rng = random.new(seed)
+  expect known_headings == csv.column_names<Row>()
+  headings = known_headings.map(heading => respelled(edit rng, heading))
+  expect parse(under(headings), stock) == parse(under(known_headings), stock)
+}
+
+test "two headings for one known column are refused, with the header's line" (seed: u32) {
+  var rng = random.new(seed)
+  var headings = known_headings + [known_headings[rng.below(known_headings.size)]]
+  rng.shuffle(edit headings)
+  text = ",,\n\n" + headings.map(heading => respelled(edit rng, heading)).join(",")
+  expect parse(text, stock) fails csv.ParseError { line: 3, kind: :duplicate_column }
 }

@@ -22,6 +22,7 @@
 11. strips.csv says what the setup files really make.
 12. A jammed tool never moves and is never lowered, even if it stands exactly on a wanted line.
 13. Without `--jammed`, every answer is as it was before there was such an option, and no slower.
+14. Capitals in a heading, or spaces around it, never change what's made.
 
 ## Other rules
 - The file format is the one that legacy/slit.h defines. **Don't send these files to a real machine**
@@ -54,7 +55,10 @@
 - Order names that differ only in spacing, in invisible characters or in how an accent is stored are
   the same name, and so are board names, so a machine can't list both `C` and `C `. Upper and lower
   case are different. strips.csv spells a board as the machine does.
-- Other columns in the orders are ignored, but an unknown field in the machine is an error.
+- The orders' headings are compared as order names are, but the case of A to Z is ignored too. Two
+  that name the same known column are refused with exit code 2 and the header's line.
+- Other columns in the orders are ignored, unless two have exactly the same heading, which is
+  refused. An unknown field in the machine is an error.
 - A place exactly halfway between two steps goes to the right one. Two strips of the same box can
   therefore differ by a step, as they can whenever a size isn't a whole number of steps.
 - An order with several faults may be refused for any of them.

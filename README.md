@@ -130,6 +130,10 @@ row gives them in one of two ways:
 An order's rows all name the same board, or all name none. If the machine lists no boards, that
 column is ignored. A column that's left out counts as empty, and blank rows are skipped.
 
+Capitals in a heading, and spaces around it, don't matter. **A misspelled optional heading can go
+unnoticed,** since other columns are ignored: under `bord`, cartons get no allowances. So can **a file
+that's cut short,** since the last row needn't end with a line break. Check strips.csv for both.
+
 ## How sure it is
 
 The proofs start once the input files have been read and their rows gathered into orders. They end

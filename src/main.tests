@@ -646,7 +646,7 @@ test "two headings for the board are refused" with scenarios {
     expect_stopped(
       run_sheet(plant_with_boards(), "{carton_header},board,Board\nwine,2,400,200,150,B,C\n"),
       2,
-      "two columns have the same name, on line 1",
+      `"two columns have the same name, on line 1"`,
     )
   })
 }

@@ -1,6 +1,7 @@
 // Reads the orders, in the sequence that they'll run.
 import csv
 import unicode
+import ./headings
 import ./legacy { max_tools }
 import ./machine { Board, Length, Millimeters, Name, as_seen }
 
@@ -104,7 +105,8 @@ fn Row.find_board(self, boards: Map<Text, Board>, line: Size) -> Board? {
 pub fn parse(text: Str, boards: [Board] = []) -> List<Order> {
   boards_by_name = Map.of(boards, board => (as_seen(board.name), board))
   sheet = clear_blank_rows(text)
-  var reader = csv.named_reader(sheet, ','), orders = List<Order>(), names = Set<Text>()
+  var reader = headings.reader(sheet, csv.column_names<Row>())
+  var orders = List<Order>(), names = Set<Text>()
   while reader.next() {
     row = reader.decode<Row>(row_options)
     board = row.find_board(boards_by_name, reader.line)

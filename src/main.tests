@@ -650,3 +650,14 @@ test "two headings for the board are refused" with scenarios {
     )
   })
 }
+
+test "ditto marks are refused, and don't swallow the next order" with scenarios {
+  rows = "a,1,400,300,200,rush\nb,1,400,300,250,\"\nc,1,400,300,260,\"\n"
+  with_tool(() => {
+    expect_stopped(
+      run_sheet(plant(3, 4), "{carton_header},note\n{rows}"),
+      2,
+      "line 3: a cell has a line break in it, perhaps after a stray quote or a ditto mark",
+    )
+  })
+}

@@ -263,3 +263,35 @@ test "two headings for one known column are refused, with the header's line" (se
   text = ",,\n\n" + headings.map(heading => respelled(edit rng, heading)).join(",")
   expect parse(text, stock) fails csv.ParseError { line: 3, kind: :duplicate_column }
 }
+
+// What someone might type in a column that's ignored. A ditto mark opens a quoted cell.
+table Note  | cell: Str         | ends_on_its_line: Bool {
+  empty     | ""                | true
+  word      | "rush"            | true
+  quoted    | `"12"", or less"` | true
+  ditto     | `"`               | false
+  two_lines | "\"call\nAnn\""   | false
+  windows   | "\"call\r\nAnn\"" | false
+  old_mac   | "\"call\rAnn\""   | false
+}
+
+type Notes = List<Note> where it.size >= 2
+
+// The first note is the column's heading.
+test "every row typed is an order, or the first that runs past its line is refused" (notes: Notes) {
+  (is_first_column, end) = (each(true, false), each("\n", "\r\n"))
+  lines = List.filled_by(notes.size, at => {
+    rest = if at == 0 { "order,across,panels_mm" } else { "o{at},1,600" }
+    if is_first_column { "{notes[at].cell},{rest}" } else { "{rest},{notes[at].cell}" }
+  })
+
+  broken = notes.find_where(note => not note.ends_on_its_line)
+  orders = parse(lines.join(end)) catch e {
+    line = 1 + (broken else panic("a sheet with no line break in a cell was refused"))
+    expect "{e}".starts_with("line {line}:") or "{e}".ends_with(" line {line}")
+    return
+  }
+
+  expect broken is none
+  expect orders.map(order => order.name) == List.filled_by(notes.size - 1, at => "o{at + 1}")
+}

@@ -23,6 +23,7 @@
 12. A jammed tool never moves and is never lowered, even if it stands exactly on a wanted line.
 13. Without `--jammed`, every answer is as it was before there was such an option, and no slower.
 14. Capitals in a heading, or spaces around it, never change what's made.
+15. No row of the orders swallows another.
 
 ## Other rules
 - The file format is the one that legacy/slit.h defines. **Don't send these files to a real machine**
@@ -37,6 +38,8 @@
   is ignored.
 - A row of the orders whose cells are all empty or spaces is skipped, however many cells it has, and
   even above the header. Line numbers still count it.
+- Any other row with a line break (LF or CR) in a cell is refused with exit code 2 and the line where
+  it starts, even if that's a heading or a column that's ignored.
 - An order goes in the middle of the ribbon, with a knife on both outer edges, even if that leaves no
   trim. It's never shifted or rearranged to make it fit.
 - Little total travel comes first, even if planning is slower for it. It needn't be the very least,

@@ -128,7 +128,8 @@ row gives them in one of two ways:
   sizes: each flap gets the board's `flap_mm`, and the height gets its `height_mm`.
 
 An order's rows all name the same board, or all name none. If the machine lists no boards, that
-column is ignored. A column that's left out counts as empty, and blank rows are skipped.
+column is ignored. A column that's left out counts as empty, and blank rows are skipped. No cell may
+have a line break in it, since two ditto marks (") would then swallow the rows between them.
 
 Capitals in a heading, and spaces around it, don't matter. **A misspelled optional heading can go
 unnoticed,** since other columns are ignored: under `bord`, cartons get no allowances. So can **a file

@@ -38,6 +38,7 @@ const row_options = csv.RecordOptions {
 
 pub type Problem =
   | no_orders
+  | line_break(line: Size)
   | split_order(name: Text, line: Size)
   | wrong_sizes(line: Size)
   | bad_panel(line: Size)
@@ -48,6 +49,9 @@ Problem is Shown {
   fn text(self) -> LogLine {
     match self {
       :no_orders => "there are no orders"
+      :line_break(line) => {
+        "line {line}: a cell has a line break in it, perhaps after a stray quote or a ditto mark"
+      }
       :split_order(name, line) => "line {line}: the rows of order {name} aren't together"
       :wrong_sizes(line) => {
         "line {line}: a row needs either panels_mm, or all of length_mm, width_mm and height_mm"
@@ -78,6 +82,20 @@ fn clear_blank_rows(text: Str) -> Text {
   lines.join("\n")
 }
 
+// Returns the line of the first row that has a line break in a cell. Two stray quotes make such a
+// cell, out of all the rows between them.
+fn find_line_break(sheet: Str) -> Size? {
+  var reader = csv.reader(sheet, ',')
+  loop {
+    has_row = reader.next() catch csv.ParseError(e) {
+      return if e.line > reader.line { reader.line } else { none }
+    }
+
+    if not has_row { return none }
+    if reader.row.any(cell => cell.has('\n') or cell.has('\r')) { return reader.line }
+  }
+}
+
 // Accepts what a cell such as length_mm does, where an exponent has to be negative.
 fn parse_length(text: Str) -> Length? {
   number = unicode.trim(text).lower_ascii()
@@ -104,7 +122,12 @@ fn Row.find_board(self, boards: Map<Text, Board>, line: Size) -> Board? {
 
 pub fn parse(text: Str, boards: [Board] = []) -> List<Order> {
   boards_by_name = Map.of(boards, board => (as_seen(board.name), board))
-  sheet = clear_blank_rows(text)
+  var sheet = clear_blank_rows(text)
+
+  // The rows above a line break are still read, so that a fault in one of them is reported first.
+  broken = find_line_break(sheet)
+  if broken is some(line) { sheet = sheet.lines()[..line - 1].join("\n") }
+
   var reader = headings.reader(sheet, csv.column_names<Row>())
   var orders = List<Order>(), names = Set<Text>()
   while reader.next() {
@@ -123,6 +146,7 @@ pub fn parse(text: Str, boards: [Board] = []) -> List<Order> {
     order.rows.push((row.strip(reader.line), row.across))
   }
 
+  if broken is some(line) { fail Problem.line_break(line) }
   if orders.is_empty() { fail Problem.no_orders }
   orders
 }

@@ -88,7 +88,6 @@ const lookalikes: List<Text> = [
   "\u{3000}caf\u{e9} 12\u{202f}",
   "\u{feff}caf\u{e9} 12\u{200b}",
   "\u{200e}cafe\u{ad}\u{301} 12",
-  "caf\u{e9} 12\n",
 ]
 
 test "names that look the same are one order, under its first spelling" {
@@ -124,7 +123,14 @@ test "a row that isn't blank is never skipped" {
 }
 
 test "a line of commas inside a name isn't a blank row" {
-  expect parse("{header}\"A\r\n,,\r\nB\",1,2,2,2\n")[0].name == "A\r\n,,\r\nB"
+  expect parse("{header}\"A\r\n,,\r\nB\",1,2,2,2\n") fails Problem.line_break(2)
+}
+
+test "a line break is refused in a known heading or column too, after any fault above it" {
+  expect parse("\n,,\norder,\"across\n\",panels_mm\nA,1,600\n") fails Problem.line_break(3)
+  expect parse("{header}\n\"A\n\",1,2,2,2\n") fails Problem.line_break(3)
+  expect parse("{header}A,1,2,2,\"2\n\"\n") fails Problem.line_break(2)
+  expect parse("{header}A,1,2,2,\n\"B\n\",1,2,2,2\n") fails Problem.wrong_sizes(2)
 }
 
 const full_header = "order,across,length_mm,width_mm,height_mm,panels_mm\n"

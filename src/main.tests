@@ -661,3 +661,61 @@ test "ditto marks are refused, and don't swallow the next order" with scenarios 
     )
   })
 }
+
+const wine_sheet = "{carton_header},board\nwine,2,400,200,150,C\n"
+
+// K2's position_mm has been corrected, but its step hasn't.
+const corrected_start = """
+  setup,tool,step,position_mm
+  0,K1,1276,638.0
+  0,K2,2000,900
+  0,K3,2724,1362.0
+  0,W1,1480,740.0
+  0,W2,1796,898.0
+  0,W3,2204,1102.0
+  0,W4,2520,1260.0
+  """
+
+fn expect_contradiction(found: CommandResult, file: Str, tool: Str) {
+  message =
+    "{tool}'s position_mm must be empty, or a number whose nearest step is the one in its row"
+  expect found == CommandResult { exit_code: 2, stderr: "slitter: {file}: {message}\n" }
+  expect read_file_bytes("out/0001.slt") is none
+}
+
+test "a start whose position_mm was corrected, but not its step, is refused" with scenarios {
+  with_tool(() => {
+    write_file("start", corrected_start)
+    expect_contradiction(run_sheet(plant_with_boards(), wine_sheet, "--from start"), "start", "K2")
+  })
+}
+
+test "a start that was written before step_mm changed is refused" with scenarios {
+  with_tool(() => {
+    write_file("machine", plant_with_boards())
+    write_file("orders", wine_sheet)
+    expect run_command("machine orders -o first").exit_code == 0
+    finer = plant_with_boards().replace(`"step_mm": 0.5`, `"step_mm": 0.25`)
+    found = run_sheet(finer, wine_sheet, "--from first/positions.csv")
+    expect_contradiction(found, "first/positions.csv", "K1")
+  })
+}
+
+test "position_mm may be rounded or empty, and only the start's is compared" with scenarios {
+  later = """
+    1,K1,1276,638
+    1,K2,1800,900.2
+    1,K3,2724,
+    1,W1,1480,739.75
+    1,W2,1796,898.0
+    1,W3,2204,1102.0
+    1,W4,2520,1260.0
+    """
+  with_tool(() => {
+    write_file("start", "{corrected_start}\n{later}\n")
+    expect_made(
+      run_sheet(plant_with_boards(), wine_sheet, "--from start"),
+      "0001.slt  wine             1      100.0            100.0",
+    )
+  })
+}

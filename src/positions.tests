@@ -1,4 +1,6 @@
+import decimal
 import json
+import random
 import ./machine { Length, Name }
 import ./orders { Carton }
 import ./plan
@@ -69,4 +71,40 @@ test "every setup of a run is read back, whatever the names" (tool: Name, lineup
   setups = [start] + run.map(changeover => changeover.after.positions)
   for number, positions in setups { expect read(machine, text, number) == positions }
   expect read(machine, text, none) == setups.last()
+}
+
+// Returns a number of picometers in millimeters, in one of the ways that it might be written.
+fn spelled(edit rng: random.Rng, picometers: Int) -> Text {
+  plain = decimal.text(picometers, 9)
+  spellings: List<Text> = [plain, plain.without_trailing_zeros(), " {plain} ", "{picometers}E-9"]
+  spellings[rng.below(spellings.size)]
+}
+
+// Most of the places are at or near halfway between two steps, where a slip would show.
+test "a start is used just if every position_mm in it is nearest to its own step" (seed: u32) {
+  var rng = random.new(seed)
+  (step_mm, step_size) = each(("1", 1_000_000_000), ("0.396875", 396_875_000), ("0.000001", 1000))
+  machine = Machine.parse(two_knives.replace(`"step_mm": 1`, "\"step_mm\": {step_mm}"))
+  heading = each("position_mm", " Position_MM\u{a0}")
+  offsets = [0, 1, 100, step_size / 2 - 1, step_size / 2, step_size / 2 + 1, step_size]
+
+  var text = "setup,tool,step,{heading}\n", wrong = List<(Int, Text)>()
+  for setup in 0..2 {
+    for at, tool in machine.tools {
+      place = machine.home[at] * step_size + (2 * rng.below(2) - 1) * offsets[rng.below(7)]
+      text.add("{setup},{tool.name},{machine.home[at]},{spelled(edit rng, place)}\n")
+      nearest = (place + step_size / 2).floor_div(step_size)
+      if nearest != machine.home[at] { wrong.push((setup, tool.name)) }
+    }
+  }
+
+  for number in [some(0), some(1), none] {
+    at_fault = wrong.filter(entry => entry.0 == (number else 1)).map(entry => entry.1)
+    start = read(machine, text, number) catch e {
+      expect at_fault.any(name => "{e}".starts_with("{name}'s position_mm"))
+      continue
+    }
+
+    expect at_fault.is_empty() and start == machine.home
+  }
 }

@@ -24,6 +24,7 @@
 13. Without `--jammed`, every answer is as it was before there was such an option, and no slower.
 14. Capitals in a heading, or spaces around it, never change what's made.
 15. No row of the orders swallows another.
+16. No run starts from a position that its own file contradicts.
 
 ## Other rules
 - The file format is the one that legacy/slit.h defines. **Don't send these files to a real machine**
@@ -77,7 +78,11 @@
   tools and 2,147,483,647 steps.
 - Tool names are unique on the whole machine, and so are rail names.
 - Each run numbers its setups from 1. Setup 0 in positions.csv is where it started.
-- `--from` reads only the columns `setup`, `tool` and `step`, so its file can be written by hand.
+- `--from` needs only the columns `setup`, `tool` and `step`, so its file can be written by hand.
+- In the setup that a run starts from, each `position_mm` must be empty, or a number whose nearest
+  step is its row's `step`, with halfway going right. It may have any number of decimal places.
+  Otherwise the exit code is 2, and the message has "position_mm" and one such tool's name. Other
+  setups aren't compared. That one heading is matched as the orders' are, so it's never passed over.
 - `--from` can't tell that its file has lost whole setups from the end, and takes the last one that's
   there. The decoder then refuses the first file, unless the tools really are in those positions.
 - `--jammed` takes a tool's name exactly as the machine spells it, spaces and case included. Naming a

@@ -33,6 +33,9 @@ left as it can go. To start where an earlier run ended, or after one of its setu
     out/slitter examples/machine.json examples/orders.csv --out tuesday --from monday/positions.csv
     out/slitter examples/machine.json examples/orders.csv --out rush --from monday/positions.csv --after 2
 
+If you correct that setup by hand, change both `step` and `position_mm`, or empty `position_mm`. A
+start is refused if the two disagree, as they do if the machine's `step_mm` has changed since.
+
 | Exit code | Meaning |
 |-|-|
 | 1 | The machine can't make one of the orders. Nothing is saved. |
@@ -162,7 +165,8 @@ least their spacing apart, and within their reach.
   to the safe side, by less than a step.
 - A run starts from home, where each tool is as far left as it can go. With `--from`, it starts at
   exactly the steps that the file lists for the setup you asked for. A start that's unsafe or leaves
-  out a tool isn't accepted.
+  out a tool isn't accepted. Nor is one with a row whose `position_mm` was found to contradict its
+  `step`. Comparing the two numbers is only tested.
 - Just the tools that `--jammed` names are jammed, and no saved file moves or lowers one. With none
   named, the machine is unchanged.
 - An order's lines are those of its own rows and board, centered on the ribbon. Neighboring strips

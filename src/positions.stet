@@ -1,9 +1,13 @@
 // Writes and reads positions.csv, which lists where every tool stands in every setup of a run.
 // Setup 0 is where the run starts. A later run can start from any of them.
 import csv
+import decimal { Unbounded }
+import system
+import unicode
 import ./changeover { Changeover }
+import ./headings
 import ./legacy { Step }
-import ./machine { Machine }
+import ./machine { Length, Machine, Millimeters }
 import ./orders { Order }
 import ./rails { Tool, is_safe }
 
@@ -29,12 +33,27 @@ pub fn write(machine: Machine, start: [Step], orders: [Order], run: [Changeover]
 }
 
 // Only these columns are read, so a short file can be written by hand from the machine's counters.
-data Row { setup: Size, tool: Text, step: Step }
+data Row { setup: Size, tool: Text, step: Step, position_mm: Text? }
 
 Row is csv.Csv { is_saved = true }
 
+// The exact place, in millimeters, that's halfway between this step and the next.
+fn halfway_after(step: Int, step_mm: Length) -> Unbounded {
+  tenths = 5 * i128(2 * step + 1) * step_mm.units
+  Unbounded.read(decimal.text(tenths, Millimeters.places + 1)) else panic("that's a number")
+}
+
+// Whether position_mm is empty, or a number whose nearest step is the row's. Halfway goes right.
+fn Row.agrees_with_itself(self, step_mm: Length) -> Bool {
+  cell = unicode.trim(@position_mm else return true)
+  place = Unbounded.read(cell) else return cell.is_empty()
+  place.compare(halfway_after(@step - 1, step_mm)) >= 0
+    and place.compare(halfway_after(@step, step_mm)) < 0
+}
+
 pub type Problem =
   | no_such_setup
+  | contradiction(tool: Text)
   | unknown_tool(Text)
   | repeated_tool(Text)
   | missing_tool(Text)
@@ -44,6 +63,10 @@ Problem is Shown {
   fn text(self) -> LogLine {
     match self {
       :no_such_setup => "the setup to start from isn't there"
+      :contradiction(tool) => {
+        name = system.unquoted_line(tool)  // Quoting would respell a name such as 12" knife.
+        "{name}'s position_mm must be empty, or a number whose nearest step is the one in its row"
+      }
       :unknown_tool(tool) => "the machine has no tool {tool}"
       :repeated_tool(tool) => "{tool} has two positions"
       :missing_tool(tool) => "{tool} has no position"
@@ -78,14 +101,24 @@ spec fn lists_positions(rows: [Row], number: Size?, tools: [Tool], positions: [S
     }
 }
 
-fn pick_setup(tools: [Tool], rows: [Row], number: Size?) -> List<Step> {
+// No row of the wanted setup contradicts itself.
+spec fn is_consistent(rows: [Row], number: Size?, step_mm: Length) -> Bool {
+  every row in rows {
+    if is_wanted(rows, number, row) { row.agrees_with_itself(step_mm) }
+  }
+}
+
+fn pick_setup(tools: [Tool], step_mm: Length, rows: [Row], number: Size?) -> List<Step> {
   claim if succeeds {
     lists_positions(rows, number, tools, result) and is_safe(tools, result)
   }
 
-  // A setup that's listed in full, and is safe, is never refused.
+  claim (fails Problem.contradiction(_)) == not is_consistent(rows, number, step_mm)
+
+  // A setup that's listed in full, consistent and safe is never refused.
   claim every positions: List<Step> {
     if tools.size > 0
+        and is_consistent(rows, number, step_mm)
         and lists_positions(rows, number, tools, positions)
         and is_safe(tools, positions) {
       succeeds
@@ -94,6 +127,14 @@ fn pick_setup(tools: [Tool], rows: [Row], number: Size?) -> List<Step> {
 
   wanted = number else rows.map(row => row.setup).max() else fail Problem.no_such_setup
   prove every row in rows { is_wanted(rows, number, row) == (row.setup == wanted) }
+
+  // This comes first, since steps of the wrong length may well look unsafe too.
+  for row in rows {
+    if row.setup == wanted and not row.agrees_with_itself(step_mm) {
+      fail Problem.contradiction(row.tool)
+    }
+  }
+
   var steps = Map<Text, Step>()
   for at, row in rows {
     invariant every name, step in steps {
@@ -125,7 +166,14 @@ fn pick_setup(tools: [Tool], rows: [Row], number: Size?) -> List<Step> {
 }
 
 fn parse_rows(text: Str) -> List<Row> {
-  csv.decode<Row>(text, ',', csv.RecordOptions { unescape_formulas: true })
+  // The other columns are required, so only this one could be passed over for its spelling.
+  var reader = headings.reader(text, ["position_mm"]), rows = List<Row>()
+  while reader.next() {
+    if reader.row.all(cell => cell.is_empty()) { continue }
+    rows.push(reader.decode<Row>(csv.RecordOptions { unescape_formulas: true }))
+  }
+
+  rows
 }
 
 // Returns the positions in the setup with this number, or else in the last one.
@@ -133,7 +181,8 @@ pub fn read(machine: Machine, text: Str, number: Size?) -> List<Step> {
   claim if succeeds { is_safe(machine.tools, result) }
   claim if succeeds {
     lists_positions(parse_rows(text), number, machine.tools, result)
+      and is_consistent(parse_rows(text), number, machine.step_mm)
   }
 
-  pick_setup(machine.tools, parse_rows(text), number)
+  pick_setup(machine.tools, machine.step_mm, parse_rows(text), number)
 }

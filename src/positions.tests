@@ -46,6 +46,20 @@ test "a step that isn't a whole number on the rail is refused" {
   }
 }
 
+fn read_places(rows: Str) -> List<Step> {
+  read(Machine.parse(two_knives), "setup,tool,step,position_mm\n{rows}", none)
+}
+
+test "a position_mm that isn't a number is refused, but only in the start" {
+  cell = each("stuck", "50 mm", `"50,0"`, "NaN", "1e999999")
+  expect read_places("0,A,0,0\n0,B,50,{cell}\n") fails Problem.contradiction("B")
+  expect read_places("0,A,0,0\n0,B,50,{cell}\n,,,\n1,A,0, \n1,B,50,5e1\n") == [0, 50]
+}
+
+test "a contradiction is reported even if the steps are unsafe too" {
+  expect read_places("0,A,0,0\n0,B,5,50\n") fails Problem.contradiction("B")
+}
+
 const one_strip_machine = `
   {"step_mm": 0.5, "ribbon": {"from_mm": 0, "to_mm": 100}, "rails": [
     {"name": "top", "from_mm": 0, "to_mm": 100, "spacing_mm": 5, "tools": [

@@ -719,3 +719,25 @@ test "position_mm may be rounded or empty, and only the start's is compared" wit
     )
   })
 }
+
+test "nothing moves between two crowded orders that are alike" with scenarios {
+  with_tool(() => {
+    found = run_on(owners_machine(6), "a,17,300,110,25\nb,17,300,110,25")
+    expect found.stdout.lines()[2] == "0002.slt  b                0        0.0              0.0"
+  })
+}
+
+test "nothing moves when a crowded order is run again from its own end" with scenarios {
+  with_tool(() => {
+    expect run_on(owners_machine(6), "a,15,300,70,55").exit_code == 0
+    write_file("orders", "{header}a,15,300,70,55\nb,15,300,70,55\n")
+    table_text = """
+      file      order  tools_moved  travel_mm  longest_move_mm
+      0001.slt  a                0        0.0              0.0
+      0002.slt  b                0        0.0              0.0
+      total                               0.0
+      """
+    expect run_command("machine orders -o again --from out/positions.csv")
+      == CommandResult { stdout: "{table_text}\n" }
+  })
+}

@@ -243,6 +243,13 @@ pub fn assign(
   claim terminates
   claim if fails Impossible(e) { is_impossible(tools, orders, e.order) }
 
+  // An order that repeats the one before is made by the same tools.
+  claim if succeeds {
+    result.size == orders.size and every i in 1..orders.size {
+      if orders[i] == orders[i - 1] { result[i] == result[i - 1] }
+    }
+  }
+
   var jobs = List.filled<Jobs>(orders.size, List.filled(tools.size, none))
   var allowances = List.filled(orders.size, allowance)
   for each_bank in bank.split(tools) {

@@ -1,6 +1,8 @@
 import random
 import ./choice
-import ./helpers { ToolCount, distances, least_travel, model_is_safe, planted_run, rail, small_run }
+import ./helpers {
+  Run, ToolCount, distances, least_travel, model_is_safe, planted_run, rail, small_run,
+}
 
 fn parked(start: [Step], jobs: [Jobs]) -> List<List<Step>> {
   park(rail(0, "KKK", 10, 200), start, jobs).map(setup => setup.positions)
@@ -68,6 +70,30 @@ test "on a large machine too, parking costs nothing" (seed: u32, count: ToolCoun
   }
 
   expect extra_travel == 0
+}
+
+// Little effort does to a roomy order what the usual effort does to a crowded one.
+fn setups_for(run: Run, effort: Size) -> List<Setup> {
+  park(run.tools, run.start, choice.assign(run.tools, run.start, run.orders, effort))
+}
+
+test "repeating any of a run's orders changes no setup" (seed: u32, count: ToolCount) {
+  var rng = random.new(seed)
+  run = planted_run(edit rng, count, 4, jams: rng.below(2))
+  numbers = [0, 1, 2, 3].flat_map(number => List.filled(1 + rng.below(3), number))
+  effort = each(0, 20, 100_000)
+  setups = setups_for(run, effort)
+  expect setups_for(Run { ..run, orders: numbers.map(number => run.orders[number]) }, effort)
+    == numbers.map(number => setups[number])
+}
+
+test "a first order that the tools stand on costs nothing" (seed: u32, count: ToolCount) {
+  var rng = random.new(seed)
+  planted = planted_run(edit rng, count, 3, jams: rng.below(2))
+  (order, effort) = (rng.below(3), each(0, 20, 100_000))
+  start = setups_for(planted, 100_000)[order].positions
+  run = Run { ..planted, start, orders: [planted.orders[order]] + planted.orders[rng.below(4)..] }
+  expect setups_for(run, effort)[0].positions == start
 }
 
 test "a jammed tool stays where it is, and raised" (seed: u32, count: ToolCount) {

@@ -21,10 +21,11 @@
     sheet.
 11. strips.csv says what the setup files really make.
 12. A jammed tool never moves and is never lowered, even if it stands exactly on a wanted line.
-13. Without `--jammed`, every answer is as it was before there was such an option, and no slower.
+13. Without `--jammed`, the rules about jams change no answer, and make no run slower.
 14. Capitals in a heading, or spaces around it, never change what's made.
 15. No row of the orders swallows another.
 16. No run starts from a position that its own file contradicts.
+17. No tool moves for the sake of an order that repeats the one before.
 
 ## Other rules
 - The file format is the one that legacy/slit.h defines. **Don't send these files to a real machine**
@@ -46,6 +47,9 @@
 - Little total travel comes first, even if planning is slower for it. It needn't be the very least,
   so long as README.md says how far off it can be. Parking then shortens the longest move of later
   changeovers, where that costs no travel.
+- If an order has the same lines as the one before, or comes first and working tools start on all of
+  its lines, then those tools make it, however crowded it is, and no tool moves. But an undecided
+  order stays so, wherever the working tools stand.
 - A parked tool is raised, so it may stand over the ribbon.
 - An empty `--out` folder is replaced, which is what keeps rule 7.
 - One order that's impossible or undecided stops the whole run. Only one such order is named, with

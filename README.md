@@ -106,7 +106,8 @@ Whether any other order fits takes a search, which has a limit. It counts work a
 same input always gets the same answer. Each order has its own allowance, which is enough to try
 some five million partial setups on six rails of 13 tools. If that runs out before a way is found or
 ruled out, the order is undecided. Once a way is found, the order is made, though it may need more
-travel if there's no allowance left to look for cheaper ways.
+travel if there's no allowance left to look for cheaper ways. An undecided order stays so even if
+the tools already stand on its lines.
 
 On up to eight rails of 16 tools, one order takes at most 10 seconds and 2 GB. Of some 500 crowded ones
 that were drawn, the worst took about 6 seconds and 0.7 GB. Larger machines have the same allowance,
@@ -175,6 +176,8 @@ least their spacing apart, and within their reach.
 - In a saved setup, each strip gets its own creases, and no other tool is lowered between its two
   cuts. No wheel touches a plain sheet, even at its edges.
 - Parking the idle tools keeps every position safe, and leaves each working tool on its line.
+- An order with the same lines as the one before is given the same tools, and parking then leaves
+  every tool where it was. That its file carries out this plan is only tested.
 - The tools are also safe during a changeover, if they move one at a time in the order that the file
   lists them, or all start together and move at the same speed.
 - An order is only refused (exit code 1) if it's wider than the ribbon, two of its lines fall on one
@@ -205,6 +208,8 @@ least their spacing apart, and within their reach.
   figure in millimeters, the total, and each tool's state, such as `jammed`. Also that positions.csv
   reads back as it was written.
 - The new writer's bytes are the same as the old one's.
+- Repeating an order changes no other setup of the run, and nothing moves for a first order if working
+  tools start on all of its lines.
 - Parking ahead adds no travel, and makes no changeover's longest move longer.
 - The folder gets the checked files under the right numbers. It's saved whole or not at all, even if
   the power fails, and is never overwritten.

@@ -196,6 +196,16 @@ fn best_drafts(
   kept
 }
 
+// Returns the working tool that stands on each mark, if they all have one.
+fn standing_on(tools: [Tool], positions: [Step], marks: [Mark]) -> List<Size>? {
+  var standing = Map<Mark, Size>()
+  for at, tool in tools {
+    if not tool.is_jammed { standing[Mark { kind: tool.kind, step: positions[at] }] = at }
+  }
+
+  if marks.all(mark => standing.has(mark)) { marks.map(mark => standing[mark]) } else { none }
+}
+
 // Fills in the jobs of one bank's tools, and takes the work of deciding each order from its
 // allowance. Looking for cheaper ways may use what's left, but isn't taken from it, so that whether
 // an order is decided doesn't depend on the orders around it.
@@ -217,6 +227,13 @@ fn assign_bank(
     if impossible is some(mark) { fail Impossible { order, mark } }
 
     allowances[order] = search.work_left
+
+    // Moving can't beat staying, but the beams could miss that on a crowded order.
+    if order == 0 and standing_on(bank.tools, start, marks) is some(tools) {
+      history.push([Choice { parent: 0, tools }])
+      continue
+    }
+
     search.limit_effort(effort)
     drafts = best_drafts(bank, edit search, plans, shares[order..])
     plans = drafts.map(draft => Plan { positions: draft.positions, travel: draft.travel })
@@ -231,7 +248,29 @@ fn assign_bank(
   }
 }
 
-// Returns the tools' jobs in each order.
+// Returns the tools' jobs in orders that each differ from the one before.
+fn assign_changes(
+  tools: [Tool],
+  start: [Step],
+  orders: [List<Mark>],
+  effort: Size,
+  allowance: Int,
+) -> List<Jobs> {
+  proved require has_one_spacing_per_rail(tools)
+  claim if fails Impossible(e) { is_impossible(tools, orders, e.order) }
+
+  var jobs = List.filled<Jobs>(orders.size, List.filled(tools.size, none))
+  var allowances = List.filled(orders.size, allowance)
+  for each_bank in bank.split(tools) {
+    assign_bank(each_bank, start, orders, effort, edit allowances, edit jobs)
+  }
+
+  jobs
+}
+
+fn is_repeat(orders: [List<Mark>], at: Size) -> Bool { at > 0 and orders[at] == orders[at - 1] }
+
+// Returns the tools' jobs in each order. The run is planned as if no order repeated the one before.
 pub fn assign(
   tools: [Tool],
   start: [Step],
@@ -250,10 +289,18 @@ pub fn assign(
     }
   }
 
-  var jobs = List.filled<Jobs>(orders.size, List.filled(tools.size, none))
-  var allowances = List.filled(orders.size, allowance)
-  for each_bank in bank.split(tools) {
-    assign_bank(each_bank, start, orders, effort, edit allowances, edit jobs)
+  changes = List.filled_by(orders.size, at => at).filter(at => not is_repeat(orders, at))
+  planned = assign_changes(tools, start, changes.map(at => orders[at]), effort, allowance) catch e {
+    match e {
+      Impossible(found) => fail Impossible { ..found, order: changes[found.order] }
+      Undecided(found) => fail Undecided { order: changes[found.order] }
+    }
+  }
+
+  var jobs = List<Jobs>(), change = -1
+  for at in 0..orders.size {
+    if not is_repeat(orders, at) { change += 1 }
+    jobs.push(planned[change])
   }
 
   jobs

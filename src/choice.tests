@@ -44,6 +44,29 @@ test "an impossible order is named" {
   ) fails Impossible { order: 1, mark: Mark { kind: :wheel, step: 30 } }
 }
 
+test "an order is named by its place in the run, counting those that repeat" {
+  (tools, start) = (rail(0, "KW", 10, 100), List<Step>.filled_by(2, at => 10 * at))
+  (easy, hard, impossible) = ([cut(5)], [cut(5), crease(50)], [crease(30), cut(50)])
+  expect assign(tools, start, [easy, easy, impossible, impossible]) fails Impossible {
+    order: 2,
+    ..,
+  }
+
+  allowance = work_to_decide(tools, easy)
+  expect assign(tools, start, [easy, easy, hard, hard], allowance: allowance) fails Undecided {
+    order: 2,
+  }
+}
+
+test "an undecided order stays so, even if the tools stand on its lines" {
+  expect assign(
+    rail(0, "KW", 10, 100),
+    [5, 50],
+    [[cut(5), crease(50)]],
+    allowance: 0,
+  ) fails Undecided { order: 0 }
+}
+
 test "on up to five tools with ten places each, four orders get the least travel" {
   var rng = random.new(2)
   for _ in 0..150 {

@@ -15,6 +15,7 @@ spec fn does_jobs_safely(positions: [Step], tools: [Tool], jobs: Jobs) -> Bool {
 fn pushed(tools: [Tool], positions: [Step], jobs: Jobs) -> List<Step> {
   proved require is_safe(tools, positions)
   claim does_jobs_safely(result, tools, jobs)
+  claim if obeys(positions, jobs) { result == positions }
 
   room = rails.find_room(tools, jobs) else panic("the chosen tools have room")
   room.nearest(positions)
@@ -43,6 +44,7 @@ fn earliest_positions(tools: [Tool], start: [Step], jobs: [Jobs]) -> List<List<S
 
 fn longest_move(before: [Step], after: [Step]) -> Step {
   claim every i in 0..before.size { (after[i] - before[i]).abs() <= result }
+  claim if before == after { result == 0 }
 
   var longest: Step = 0
   for at, position in before { longest = max(longest, (after[at] - position).abs()) }
@@ -65,6 +67,11 @@ pub fn park(tools: [Tool], start: [Step], jobs: [Jobs]) -> List<Setup> {
   var setups = List<Setup>(), positions = copy start
   for order, in_order in jobs {
     invariant every i in 0..order { does_jobs_safely(setups[i].positions, tools, jobs[i]) }
+    invariant positions == if order == 0 { start } else { setups[order - 1].positions }
+    invariant if order > 0 and obeys(start, jobs[0]) { setups[0].positions == start }
+    invariant every i in 1..order {
+      if jobs[i] == jobs[i - 1] { setups[i].positions == setups[i - 1].positions }
+    }
 
     unavoidable = longest_move(positions, pushed(tools, positions, in_order))
     positions = rails.approach(positions, goals[order], unavoidable)

@@ -22,16 +22,20 @@ BOARDS = {"B": ("1.5", "6"), "C": ("2.13", "8.000001"), "c": ("0", "0.3")}
 
 class Machine:
     def __init__(self, step, spacing, patterns, boards=()):
-        self.step, self.spacing = Fraction(step), Fraction(spacing)
+        """`spacing` is that of every rail, or a list that has one for each."""
+        spacings = spacing if isinstance(spacing, list) else [spacing] * len(patterns)
+        self.step, self.spacings = Fraction(step), [Fraction(each) for each in spacings]
         self.tools = [(rail, kind) for rail, pattern in enumerate(patterns) for kind in pattern]
-        gap = -(-self.spacing // self.step)
-        self.positions = [at * gap for pattern in patterns for at in range(len(pattern))]
+        gaps = [-(-each // self.step) for each in self.spacings]
+        self.positions = [
+            at * gap for pattern, gap in zip(patterns, gaps) for at in range(len(pattern))
+        ]
         self.lowered = 0
         self.jammed = set()
         rails = [
             {
                 "name": f"rail{rail}", "from_mm": 0, "to_mm": RAIL_END,
-                "spacing_mm": float(spacing),
+                "spacing_mm": float(spacings[rail]),
                 "tools": [
                     {"name": f"{kind}{rail}-{at}", "kind": "knife" if kind == "K" else "wheel"}
                     for at, kind in enumerate(pattern)
@@ -56,7 +60,7 @@ class Machine:
         for right in (tool, tool + 1):
             if 0 < right < len(self.tools) and self.tools[right - 1][0] == self.tools[right][0]:
                 gap = self.positions[right] - self.positions[right - 1]
-                assert gap * self.step >= self.spacing
+                assert gap * self.step >= self.spacings[self.tools[right][0]]
 
     def load(self, file):
         """Makes a file's moves. Returns their lengths, and the lowered tools' places and kinds."""
@@ -194,6 +198,16 @@ def mixed_orders(count):
 
 
 random.seed(1)
+
+# Two boxes take turns, and one set of positions makes both. The last figure is the travel to it.
+for name, spacing, patterns, first, second, once in [
+    ("example", [150, 110, 110], ["K" * 7, "W" * 6, "W" * 6], (4, 370, 190), (2, 440, 480), 20_150),
+    ("three-rails", 110, ["KWW" * 4 + "K"] * 3, (3, 180, 120), (3, 240, 490), 12_775),
+]:
+    for count in (200, 1000):
+        turns = [[first], [second]] * (count // 2)
+        travel = check_run(Machine("0.1", spacing, patterns), turns, f"{name}-{count}")
+        assert travel <= once, (name, count, float(travel))
 
 # Its step is 1/32 in, so almost no metric size is a whole number of steps.
 inch_machine = Machine("0.79375", 110, ["K" * 7, "W" * 6, "W" * 6])

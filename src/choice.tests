@@ -259,3 +259,39 @@ test "when a few orders keep coming back, a long run with a jam gets the least t
     expect travel_when_pushed(run) == least_travel_by_choices(run)
   }
 }
+
+fn in_turn(edit rng: random.Rng, pair: [List<Mark>]) -> List<List<Mark>> {
+  List.filled_by(2 + rng.below(12), at => pair[at % 2])
+}
+
+test "on up to five tools, two orders in turn take no more than any positions that make both" {
+  var rng = random.new(15), shared_count = 0
+  for number in 0..150 {
+    pair = small_run(edit rng, 2, has_jam: number % 3 == 0)
+    travel = travel_when_pushed(Run { ..pair, orders: in_turn(edit rng, pair.orders) })
+    for positions in all_arrangements(pair.tools) {
+      if not pair.orders.all(marks => covers(pair.tools, positions, marks)) { continue }
+      expect travel <= distances(pair.start, positions).sum()
+      shared_count += 1
+    }
+  }
+
+  expect shared_count > 0
+}
+
+// Each line of an order that's known to be possible goes to one of the two, or to both.
+test "two orders in turn take no more than one that has all their lines" (
+  seed: u32,
+  count: ToolCount,
+) {
+  var rng = random.new(seed), pair = List.filled(2, List<Mark>())
+  once = planted_run(edit rng, count, 1, jams: rng.below(2))
+  for mark in once.orders[0] {
+    owner = rng.below(3)
+    if owner != 1 { pair[0].push(mark) }
+    if owner != 0 { pair[1].push(mark) }
+  }
+
+  (turns, effort) = (Run { ..once, orders: in_turn(edit rng, pair) }, each(0, usual_effort))
+  expect travel_when_pushed(turns, effort) <= travel_when_pushed(once, effort)
+}

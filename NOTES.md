@@ -1,9 +1,11 @@
 # Notes
 
 ## Open questions about the spec
-- **Should an order that's short of wheels say "jammed" when only a knife is?** I assume so, since the
-  ticket asks for the word whenever there are too few working tools. So once any tool is jammed, the
-  message ends as in "the machine has 4 that aren't jammed".
+- **May a short run of two boxes take a few seconds, to be sure of its travel?** Ordinary runs should
+  take at most twice as long as before two boxes got a search for positions that make both. But with
+  small cartons on six or eight rails, that search can take 3 seconds where the rest takes 0.1. I
+  assume that travel comes first, so it has a whole order's allowance whenever a box comes back. If
+  each box runs just once, it only gets about as much work as the two took.
 
 ## Rules that must always hold
 1. Tools on one rail keep their order and their minimum spacing, during a changeover as well as
@@ -50,6 +52,9 @@
 - If an order has the same lines as the one before, or comes first and working tools start on all of
   its lines, then those tools make it, however crowded it is, and no tool moves. But an undecided
   order stays so, wherever the working tools stand.
+- If a run is two orders taking turns, and the search finds positions that make both within its limit,
+  the run takes no more travel than going there once. Either order may be repeated in its turn. If
+  that search gives up, the run is still made. Other runs may take more than the least travel.
 - A parked tool is raised, so it may stand over the ribbon.
 - An empty `--out` folder is replaced, which is what keeps rule 7.
 - One order that's impossible or undecided stops the whole run. Only one such order is named, with
@@ -94,7 +99,8 @@
 - A jammed tool stands where the run starts it, which has to be a safe place like any other. Its
   rail's other tools keep their spacing from it, and can't pass it.
 - An order that the working tools can't make is refused with exit code 1, unless the search reaches
-  its limit first. If it needs more than still work, the message counts only those.
+  its limit first. If it needs more than still work, the message counts only those. Once any
+  tool is jammed, of either kind, it ends as in "the machine has 4 that aren't jammed".
 - The files are for the whole machine, and positions.csv calls a jammed tool `jammed` in every setup,
   including setup 0. A jam lasts for one run, and `--from` doesn't carry it over.
 - The folder above `--out` has to exist.

@@ -113,6 +113,14 @@ On up to eight rails of 16 tools, one order takes at most 10 seconds and 2 GB. O
 that were drawn, the worst took about 6 seconds and 0.7 GB. Larger machines have the same allowance,
 but may take longer.
 
+## Two orders that take turns
+
+If a whole run is two orders taking turns, there's one more search, for positions that make both. If
+it finds some, the run takes no more travel than going there once, however long it is. If it doesn't,
+the run is made without them. That search has an allowance like any order's, so it can add a few
+seconds on a crowded machine. It has less if neither order comes back. A third order anywhere in the
+run turns it off, so run that one separately, and continue `--from` it.
+
 ## The inputs
 
 **The machine** ([example](examples/machine.json)) has the length of a step, the ribbon's two edges,
@@ -210,6 +218,8 @@ least their spacing apart, and within their reach.
 - The new writer's bytes are the same as the old one's.
 - Repeating an order changes no other setup of the run, and nothing moves for a first order if working
   tools start on all of its lines.
+- Two orders that take turns need no more travel than going once to positions that make both, if the
+  search finds any.
 - Parking ahead adds no travel, and makes no changeover's longest move longer.
 - The folder gets the checked files under the right numbers. It's saved whole or not at all, even if
   the power fails, and is never overwritten.
@@ -225,6 +235,7 @@ the very best one even with four tools. The tests fail if any of these results g
 | 150 drawn, with up to 5 tools, one or two of them jammed | 4 | Always the least possible. |
 | 140 drawn, with 4 to 10 tools, one or two of them jammed | 6 | The least in 139 runs, and at most 4% more in the other. |
 | 18 drawn, with 6 or 7 tools, one of them jammed | 100, with a few that keep coming back | Always the least possible. |
+| The example, and three rails of 13 mixed tools | 200 or 1,000, of two boxes taking turns | 20.2 m and 12.8 m, which is that of going once to positions that make both. |
 | The example, with 19 tools | 200 | 95.7 m. The knives' share is 0.11% above their least. The wheels' least isn't known. |
 | One like it, with steps of 1/32 in | 10,000 | 3,711 m. The least isn't known. |
 

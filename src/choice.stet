@@ -6,7 +6,8 @@
 //
 // Travel so far isn't enough to rank plans by. Fetching a spare tool costs far more than nudging a
 // near one, and may take dozens of orders to pay off. So some plans are kept for how well their
-// tools stand for the coming orders.
+// tools stand for the coming orders. If the run is two orders taking turns, positions that make
+// both may be too far off for any beam to reach, so those get a search of their own.
 import ./bank { Bank, OutOfWork, Rest, Search }
 import ./layout { Mark, is_left_to_right }
 import ./legacy { Step }
@@ -48,6 +49,10 @@ pub spec fn is_impossible(tools: [Tool], orders: [List<Mark>], order: Size) -> B
 
 // The tool for each of an order's marks, and which of the plans so far it continues.
 data Choice { parent: Size, tools: List<Size> }
+
+// One bank's tool for each of its marks in each order, the most travel that they need, and the work
+// that it took to choose them.
+data Route { tools: List<List<Size>>, travel: Int, work: Int }
 
 // A plan's totals, at the end of an order.
 data Plan { positions: List<Step>, travel: Int }
@@ -167,10 +172,6 @@ fn draft_order(
   drafts
 }
 
-fn Choice.assign(self, marks: [Mark], edit jobs: Jobs) {
-  for at, tool in @tools { jobs[tool] = marks[at].step }
-}
-
 // Returns the drafts that become plans, once they've made the first of these orders. There's no use
 // for one that leaves the tools where another does, and has no less travel.
 fn best_drafts(
@@ -206,26 +207,27 @@ fn standing_on(tools: [Tool], positions: [Step], marks: [Mark]) -> List<Size>? {
   if marks.all(mark => standing.has(mark)) { marks.map(mark => standing[mark]) } else { none }
 }
 
-// Fills in the jobs of one bank's tools, and takes the work of deciding each order from its
+// Returns the best route that the beams find, and takes the work of deciding each order from its
 // allowance. Looking for cheaper ways may use what's left, but isn't taken from it, so that whether
 // an order is decided doesn't depend on the orders around it.
-fn assign_bank(
+fn find_route(
   bank: Bank,
   start: [Step],
   orders: [List<Mark>],
   effort: Size,
   edit allowances: List<Int>,
-  edit jobs: List<Jobs>,
-) {
+) -> Route {
   claim if fails Impossible(e) { is_impossible(bank.tools, orders, e.order) }
 
   var plans: List<Plan> = [Plan { positions: start, travel: 0 }], history = List<List<Choice>>()
+  var work = 0
   shares = orders.map(marks => bank.share_of(marks))
   for order, marks in shares {
     var search = Search(marks, allowances[order])
     impossible = search.find_impossible(bank) catch OutOfWork(_) { fail Undecided { order } }
     if impossible is some(mark) { fail Impossible { order, mark } }
 
+    work += allowances[order] - search.work_left
     allowances[order] = search.work_left
 
     // Moving can't beat staying, but the beams could miss that on a crowded order.
@@ -236,16 +238,45 @@ fn assign_bank(
 
     search.limit_effort(effort)
     drafts = best_drafts(bank, edit search, plans, shares[order..])
+    work += allowances[order] - search.work_left
     plans = drafts.map(draft => Plan { positions: draft.positions, travel: draft.travel })
     history.push(drafts.map(draft => draft.choice))
   }
 
   // The cheapest plan's choices lead back from the last order.
   var plan = plans.find_min_by(each_plan => each_plan.travel) else panic("some plan is always kept")
+  var route = Route { tools: List.filled(orders.size, []), travel: plans[plan].travel, work }
   for order, choices in reverse history {
-    choices[plan].assign(shares[order], edit jobs[order])
+    route.tools[order] = choices[plan].tools
     plan = choices[plan].parent
   }
+
+  route
+}
+
+// If the run is two orders taking turns, returns the marks of both from left to right. A cut and a
+// crease may then be on the same step.
+fn marks_of_turns(orders: [List<Mark>]) -> List<Mark>? {
+  if orders.size < 2 or any at in 2..orders.size { orders[at] != orders[at - 2] } { return none }
+  Set.of(orders[0] + orders[1]).keys().sorted_by(mark => (mark.step, Int(mark.kind)))
+}
+
+// Returns a route that keeps a tool on each mark of two orders that take turns, if the search finds
+// one. It takes them as one more order, with an allowance of its own.
+fn go_once(
+  bank: Bank,
+  start: [Step],
+  orders: [List<Mark>],
+  effort: Size,
+  allowance: Int,
+) -> Route? {
+  both = bank.share_of(try marks_of_turns(orders))
+  var allowances: List<Int> = [allowance]
+  once = find_route(bank, start, [both], effort, edit allowances) catch _ { return none }
+  tool_on = Map.of_pairs(List.filled_by(both.size, at => (both[at], once.tools[0][at])))
+  var tools = orders.map(marks => bank.share_of(marks).map(mark => tool_on[mark]))
+  if standing_on(bank.tools, start, bank.share_of(orders[0])) is some(found) { tools[0] = found }
+  Route { ..once, tools }
 }
 
 // Returns the tools' jobs in orders that each differ from the one before.
@@ -262,7 +293,17 @@ fn assign_changes(
   var jobs = List.filled<Jobs>(orders.size, List.filled(tools.size, none))
   var allowances = List.filled(orders.size, allowance)
   for each_bank in bank.split(tools) {
-    assign_bank(each_bank, start, orders, effort, edit allowances, edit jobs)
+    var route = find_route(each_bank, start, orders, effort, edit allowances)
+
+    // If neither of two orders comes back, going once can save little. So it gets about as much
+    // work as they took, and not seconds.
+    limit = if orders.size > 2 { allowance } else { min(route.work + allowance / 100, allowance) }
+    once = go_once(each_bank, start, orders, effort, limit)
+    if once is some(other) and other.travel < route.travel { route = other }
+
+    for order, marks in orders {
+      for at, mark in each_bank.share_of(marks) { jobs[order][route.tools[order][at]] = mark.step }
+    }
   }
 
   jobs

@@ -279,6 +279,40 @@ test "on up to five tools, two orders in turn take no more than any positions th
   expect shared_count > 0
 }
 
+// A cut of one order may be on a crease of the other, which no single order allows.
+test "on up to five tools, the nearest positions that make two orders are found, if there are any" {
+  var rng = random.new(16), shared_count = 0
+  for number in 0..300 {
+    pair = small_run(edit rng, 2, has_jam: number % 3 == 0)
+    least = all_arrangements(pair.tools)
+      .filter(positions => pair.orders.all(marks => covers(pair.tools, positions, marks)))
+      .map(positions => distances(pair.start, positions).sum())
+      .min()
+    routes = bank.split(pair.tools).map(each_bank => {
+      go_once(each_bank, pair.start, pair.orders, usual_effort, usual_allowance)
+    })
+
+    found = routes.filter_map(route => route?.travel)
+    expect least == if found.size == routes.size { found.sum() } else { none }
+    if least is not none { shared_count += 1 }
+  }
+
+  expect 75 < shared_count < 225  // Each answer is right in at least a quarter of the cases.
+}
+
+test "two orders in turn are still made if the search gives up on making both at once" {
+  (first, second) = ([cut(10), cut(30)], [cut(50), cut(70)])
+  run = Run {
+    tools: rail(0, "KKKK", 10, 100),
+    start: [0, 10, 20, 30],
+    orders: [first, second, first],
+  }
+
+  allowance = max(work_to_decide(run.tools, first), work_to_decide(run.tools, second))
+  expect work_to_decide(run.tools, first[..] + second) > allowance
+  expect answer(run, allowance) == :made
+}
+
 // Each line of an order that's known to be possible goes to one of the two, or to both.
 test "two orders in turn take no more than one that has all their lines" (
   seed: u32,

@@ -94,6 +94,9 @@ test "a first order that the tools stand on costs nothing" (seed: u32, count: To
   start = setups_for(planted, 100_000)[order].positions
   run = Run { ..planted, start, orders: [planted.orders[order]] + planted.orders[rng.below(4)..] }
   expect setups_for(run, effort)[0].positions == start
+
+  turns = List.filled_by(9, at => planted.orders[(order + at % 2) % 3])
+  expect setups_for(Run { ..run, orders: turns }, effort)[0].positions == start
 }
 
 test "a jammed tool stays where it is, and raised" (seed: u32, count: ToolCount) {

@@ -113,6 +113,13 @@ assert answer([("KWW" * 100 + "K", 8)] * 6, [(2, 2, 2)], seconds=60) == (5, None
 # A way to make this one is found, and then the allowance runs out in looking for cheaper ones.
 assert answer([OWNERS_RAIL] * 300, [(100, 0.8, 0.35)], seconds=60)[0] == 0
 
+# Whether one set of positions makes both of these is undecided, which mustn't stop the run. That
+# search is cut short if there are just the two orders.
+pads, cups = "pads,5,900,110,110", "cups,3,900,230,60"
+wide = [("KWW" * 5 + "K", 110)] * 8
+assert answer(wide, [(5, 110, 110)], earlier=[pads, cups])[0] == 0
+assert answer(wide, [(3, 230, 60)], earlier=[pads], seconds=1) == (0, "6345.0")
+
 # These took up to two seconds before there was a limit, so it has to leave them alone.
 apart = [("K" * 16, 75), ("W" * 16, 75), ("W" * 16, 75)] * 2
 assert answer(apart, [(8, 42.8, 24.9), (23, 32.3, 29.8)]) == (0, "79223.0")

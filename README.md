@@ -240,7 +240,24 @@ the very best one even with four tools. The tests fail if any of these results g
 | One like it, with steps of 1/32 in | 10,000 | 3,711 m. The least isn't known. |
 
 Those are samples and not limits. In 1,400 short runs on 4 to 10 tools, the worst was 10% above the
-least. In 60 long runs of two boxes taking turns on the example, the worst needed 39% more than if
-each box had kept the best tools for it, and the average 2% more.
+least.
+
+**Several mixed rails can take far more, above all when three or four boxes take turns.** This table
+says how much more travel drawn cartons took from home than the best plan that a much longer search
+found, on average and at worst. The least may be lower still. It was measured once, and no test
+checks it. A mixed rail here has 13 tools, `KWWKWWKWWKWWK`, at a spacing of 110 mm. The cartons are
+120 to 500 mm wide and 100 to 500 mm high, with up to six across.
+
+| Machine | One order | Two boxes in turn | Three | Four |
+|-|-|-|-|-|
+| The example | 0%, 0% | 0.1%, 2% | 2%, 16% | 2%, 27% |
+| Three mixed rails | 0.3%, 16% | 11%, 309% | 70%, 253% | 58%, 225% |
+| Four mixed rails | 4%, 16% | 1%, 9% | 79%, 354% | 81%, 238% |
+| Six mixed rails | 9%, 20% | 8%, 28% | 34%, 301% | 36%, 171% |
+
+Each machine had 100 single orders, and 40 runs of 240 orders for each number of boxes. The waste in
+such a run can grow with its length. The pair that took 309% more has no positions that make both.
+The worst single order that's known wasn't among those drawn: `5,300,160,220` takes 32% more on four
+mixed rails.
 
 10,000 orders on the example's 19 tools take about 15 seconds.

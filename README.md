@@ -60,8 +60,9 @@ It prints:
     total                             5365.0
 
 The tool stays raised where the run starts it, and rest/positions.csv gives its state as `jammed` in
-every setup. If it stuck partway through a move, write the real steps in the `--from` file. Give
-`--jammed` once for each tool. It lasts for one run, so name the tool again until it's repaired.
+every setup. If it stuck partway through a move, write its real `step` and `position_mm` in the
+`--from` file. Give `--jammed` once for each tool. It lasts for one run, so name the tool again until
+it's repaired.
 
 The other tools on its rail can't pass it, and keep their spacing from it. So an order may be refused
 even though enough tools still work. With `--jammed K7`, the books are: K7 stands at 2400 mm, and no

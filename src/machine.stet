@@ -177,6 +177,7 @@ fn Machine.of(file: MachineFile) -> Machine {
 
   var tools = List<Tool>()
   for number, rail in file.rails {
+    // The tools so far are those of the rails so far.
     invariant are_tools_of(tools, file.rails[..number], file.step_mm)
 
     on_rail = rail.tools.map(entry => rail.tool(number, entry, file.step_mm))

@@ -45,7 +45,7 @@ pub proof fn counts_of_kinds(
 
   // After the first cut, each mark is of the kind that its panel asks for.
   counts_in_marks(found, panels, :knife)
-  counts_in_marks(found, panels, :wheel)
+  counts_in_marks(found, panels, :wheel)  // The creases are counted as the cuts are.
 }
 
 proof fn counts_in_marks(found: [Mark], panels: [Panel], kind: Kind) {

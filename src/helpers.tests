@@ -268,20 +268,36 @@ pub fn least_travel_by_choices(run: Run) -> Int {
   best[0].1
 }
 
-// Returns the JSON of a machine like the example, whose rails have these patterns and spacings.
-pub fn machine_with(listed: [(Str, Int)]) -> Text {
-  entries = List.filled_by(listed.size, number => {
-    (pattern, spacing_mm) = listed[number]
-    tools = rail(number, pattern, 1, 0).map(tool => {
-      `{"name": "` + tool.name + `", "kind": "` + tool.kind.name + `"}`
-    })
+// A machine's sizes, in millimeters. Its rails start at 0, and the wide frame is the example's.
+pub table Frame | step_mm: Str | ribbon_from: Int | ribbon_to: Int | rail_end: Int {
+  wide          | "0.1"        | 150              | 2650           | 2800
+  narrow        | "0.5"        | 100              | 1900           | 2000
+}
 
-    `{"from_mm": 0, "to_mm": 2800, `
-      + "\"name\": \"r{number}\", \"spacing_mm\": {spacing_mm}, \"tools\": [{tools.join(", ")}]"
-      + `}`
-  })
+// The pattern and the spacing of the owner's rail of 13 mixed tools.
+pub const mixed_rail: (Str, Int) = ("KWWKWWKWWKWWK", 110)
 
-  `{"step_mm": 0.1, "ribbon": {"from_mm": 150, "to_mm": 2650}, "rails": [`
-    + entries.join(", ")
-    + `]}`
+// Returns the JSON of a machine whose rails have these patterns and spacings. A K is a knife, and
+// any other letter is a wheel. Each letter's tools are numbered through the machine, as K1, K2, W1.
+pub fn machine_with(listed: [(Str, Int)], frame: Frame = :wide, boards: [Str] = []) -> Text {
+  var entries = List<Text>(), counts = Map<Char, Int>()
+  for number, (pattern, spacing_mm) in listed {
+    var tools = List<Text>()
+    for letter in pattern.chars {
+      counts.increment(letter)
+      kind = if letter == 'K' { Kind.knife } else { Kind.wheel }
+      tools.push("\{\"name\": \"{letter}{counts[letter]}\", \"kind\": \"{kind.name}\"}")
+    }
+
+    entries.push("""
+      \{"name": "rail{number}", "from_mm": 0, "to_mm": {frame.rail_end}, "spacing_mm": {spacing_mm},
+        "tools": [{tools.join(", ")}]}
+      """)
+  }
+
+  ribbon = "\{\"from_mm\": {frame.ribbon_from}, \"to_mm\": {frame.ribbon_to}}"
+  stock = if boards.is_empty() { Text() } else { "\"boards\": [{boards.join(", ")}], " }
+  """
+    \{"step_mm": {frame.step_mm}, "ribbon": {ribbon}, {stock}"rails": [{entries.join(", ")}]}
+    """
 }

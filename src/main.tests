@@ -1,5 +1,5 @@
 // These tests run the real main, and the real C decoder, on a simulated machine.
-import ./helpers { machine_with }
+import ./helpers { machine_with, mixed_rail }
 import ./legacy { Legacy, Setup }
 import server/scenarios {
   CommandResult, check_all_or_nothing, check_concurrent, read_file, read_file_bytes, run_command,
@@ -165,9 +165,19 @@ test "a start that isn't in the file is refused, and no other is used" with scen
   })
 }
 
-// The owner's rails have 13 tools each, at a spacing of 110 mm.
-fn owners_machine(rail_count: Size) -> Text {
-  machine_with(List.filled<(Str, Int)>(rail_count, ("KWWKWWKWWKWWK", 110)))
+fn mixed_machine(rail_count: Size) -> Text { machine_with(List.filled(rail_count, mixed_rail)) }
+
+// A narrow machine with its knives on one rail, and any wheels on another.
+fn plain_machine(knives: Size, wheels: Size, boards: [Str] = []) -> Text {
+  (slitter, scorer) = ("K".repeat(knives), "W".repeat(wheels))
+  listed: List<(Str, Int)> = [(slitter, 100), (scorer, 60)]
+  machine_with(listed.filter(((pattern, _)) => not pattern.is_empty()), :narrow, boards)
+}
+
+fn board_machine() -> Text {
+  b = `{"name": "B", "flap_mm": 1.5, "height_mm": 6}`
+  c = `{"name": "C", "flap_mm": 2, "height_mm": 8}`
+  plain_machine(3, 4, [b, c])
 }
 
 fn run_on(machine: Str, rows: Str) -> CommandResult { run_sheet(machine, "{header}{rows}\n") }
@@ -186,13 +196,13 @@ fn expect_made(found: CommandResult, row: Str) {
 test "an order in centimeters is refused, and made once it's corrected" with scenarios {
   with_tool(() => {
     expect_stopped(
-      run_on(owners_machine(6), "shoes,3,40,30,20"),
+      run_on(mixed_machine(6), "shoes,3,40,30,20"),
       1,
       "line 2: order shoes is too crowded: it has 7 lines from 1325.0 mm to 1425.0 mm, and the machine has 6 rails",
     )
 
     expect_made(
-      run_on(owners_machine(6), "shoes,3,400,300,200"),
+      run_on(mixed_machine(6), "shoes,3,400,300,200"),
       "0001.slt  shoes           16     5690.0            830.0",
     )
   })
@@ -202,13 +212,13 @@ test "a crowded stretch is found in the middle of a wide order" with scenarios {
   with_tool(() => {
     sample = "sample,8,900,63,63\nsample,2,900,20,10\nsample,8,900,63,63"
     expect_stopped(
-      run_on(owners_machine(6), "wine,3,330,250,340\n{sample}"),
+      run_on(mixed_machine(6), "wine,3,330,250,340\n{sample}"),
       1,
       "line 3: order sample is too crowded: it has 7 lines from 1338.5 mm to 1420.0 mm, and the machine has 6 rails",
     )
 
     expect_stopped(
-      run_on(owners_machine(8), "tubes,10,900,50,50\ntubes,3,900,20,10\ntubes,10,900,50,50"),
+      run_on(mixed_machine(8), "tubes,10,900,50,50\ntubes,3,900,20,10\ntubes,10,900,50,50"),
       1,
       "line 2: order tubes is too crowded: it has 9 lines from 1330.0 mm to 1425.0 mm, and the machine has 8 rails",
     )
@@ -234,30 +244,10 @@ test "seven lines fit on six rails over exactly the spacing, and over no less" w
 test "an order of many narrow strips is made" with scenarios {
   with_tool(() => {
     expect_made(
-      run_on(owners_machine(6), "posts,18,900,63,63"),
+      run_on(mixed_machine(6), "posts,18,900,63,63"),
       "0001.slt  posts           63    38192.0           1292.5",
     )
   })
-}
-
-// A machine with its knives on one rail, and any wheels on another.
-fn plant(knives: Size, wheels: Size) -> Text {
-  var listed: List<Text> = [plant_rail("slitter", 100, "K", "knife", knives)]
-  if wheels > 0 { listed.push(plant_rail("scorer", 60, "W", "wheel", wheels)) }
-  plant_of(listed)
-}
-
-fn plant_of(listed: [Text]) -> Text {
-  `{"step_mm": 0.5, "ribbon": {"from_mm": 100, "to_mm": 1900}, "rails": [`
-    + listed.join(", ")
-    + `]}`
-}
-
-fn plant_rail(name: Str, spacing_mm: Int, letter: Str, kind: Str, count: Size) -> Text {
-  tools = List.filled_by(count, at => "\{\"name\": \"{letter}{at + 1}\", \"kind\": \"{kind}\"}")
-  `{"from_mm": 0, "to_mm": 2000, `
-    + "\"name\": \"{name}\", \"spacing_mm\": {spacing_mm}, \"tools\": [{tools.join(", ")}]"
-    + `}`
 }
 
 const panels_header = "order,across,length_mm,width_mm,height_mm,panels_mm\n"
@@ -278,7 +268,7 @@ test "one order makes a carton, half-slotted boxes, a plain sheet and a wrap" wi
       0001.slt  mix             13    10230.5           1356.0
       total                           10230.5
       """
-    expect run_sheet(plant(6, 7), panels_header + mixed_rows)
+    expect run_sheet(plain_machine(6, 7), panels_header + mixed_rows)
       == CommandResult { stdout: "{table_text}\n" }
   })
 }
@@ -286,7 +276,7 @@ test "one order makes a carton, half-slotted boxes, a plain sheet and a wrap" wi
 test "a machine without wheels runs plain sheets" with scenarios {
   with_tool(() => {
     expect_stopped(
-      run_sheet(plant(4, 0), "order,across,panels_mm\nlids,1,150+400\n"),
+      run_sheet(plain_machine(4, 0), "order,across,panels_mm\nlids,1,150+400\n"),
       1,
       "line 2: order lids needs 1 creasing wheel, and the machine has 0",
     )
@@ -298,7 +288,7 @@ test "a machine without wheels runs plain sheets" with scenarios {
       0002.slt  sheets            4      449.5            200.0
       total                             3849.5
       """
-    expect run_sheet(plant(4, 0), sheet) == CommandResult { stdout: "{table_text}\n" }
+    expect run_sheet(plain_machine(4, 0), sheet) == CommandResult { stdout: "{table_text}\n" }
   })
 }
 
@@ -319,7 +309,7 @@ test "an order of panels is refused by its real widths and lines" with scenarios
 
   with_tool(() => {
     expect_stopped(
-      run_sheet(plant(3, 4), "{panels_header}{rows}\n"),
+      run_sheet(plain_machine(3, 4), "{panels_header}{rows}\n"),
       1,
       "line 2: order wrap {reason}",
     )
@@ -329,7 +319,10 @@ test "an order of panels is refused by its real widths and lines" with scenarios
 test "a row with both panels and sizes is refused with its line" with scenarios {
   with_tool(() => {
     expect_stopped(
-      run_sheet(plant(3, 4), "{panels_header}pads,2,,,,500\nwine,2,400,200,150,100+150+100\n"),
+      run_sheet(
+        plain_machine(3, 4),
+        "{panels_header}pads,2,,,,500\nwine,2,400,200,150,100+150+100\n",
+      ),
       2,
       "line 3: a row needs either panels_mm, or all of length_mm, width_mm and height_mm",
     )
@@ -339,15 +332,9 @@ test "a row with both panels and sizes is refused with its line" with scenarios 
 test "during plain sheets, the raised wheels head for their next creases" with scenarios {
   with_tool(() => {
     sheet = "order,across,panels_mm\npads,1,1000\nlids,1,200+800\n"
-    expect run_sheet(plant(2, 1), sheet).stdout.lines()[2].ends_with(" 0.0")
-    expect saved("out/positions.csv").contains("\n1,pads,scorer,W1,parked,1400,700.0\n")
+    expect run_sheet(plain_machine(2, 1), sheet).stdout.lines()[2].ends_with(" 0.0")
+    expect saved("out/positions.csv").contains("\n1,pads,rail1,W1,parked,1400,700.0\n")
   })
-}
-
-fn plant_with_boards() -> Text {
-  b = `{"name": "B", "flap_mm": 1.5, "height_mm": 6}`
-  c = `{"name": "C", "flap_mm": 2, "height_mm": 8}`
-  plant(3, 4).replace(`"rails":`, "\"boards\": [{b}, {c}], \"rails\":")
 }
 
 const board_header = "order,across,length_mm,width_mm,height_mm,panels_mm,board\n"
@@ -371,7 +358,7 @@ test "cartons get their board's allowances" with scenarios {
       0005.slt  bare             6       36.0              9.0
       total                            6940.0
       """
-    expect run_sheet(plant_with_boards(), board_header + board_rows)
+    expect run_sheet(board_machine(), board_header + board_rows)
       == CommandResult { stdout: "{table_text}\n" }
   })
 }
@@ -380,7 +367,7 @@ test "a machine that lists no boards makes no allowance" with scenarios {
   with_tool(() => {
     expect_made(
       run_sheet(
-        plant(3, 4),
+        plain_machine(3, 4),
         "order,across,length_mm,width_mm,height_mm,board\nwine,2,400,200,150,C\n",
       ),
       "0001.slt  wine             7     6340.0           1150.0",
@@ -392,7 +379,7 @@ test "allowances can make an order too wide" with scenarios {
   with_tool(() => {
     sheet = "order,across,length_mm,width_mm,height_mm,board\nfits,2,600,500,400,\nthick,2,600,500,400,C\n"
     expect_stopped(
-      run_sheet(plant_with_boards(), sheet),
+      run_sheet(board_machine(), sheet),
       1,
       "line 3: order thick is wider than the ribbon",
     )
@@ -407,7 +394,7 @@ test "a second board in one order, or an unknown one, is refused with its line" 
 
   with_tool(() => {
     sheet = "{board_header}pair,1,400,200,150,,C\npair,1,,,,500,{board}\n"
-    expect_stopped(run_sheet(plant_with_boards(), sheet), 2, message)
+    expect_stopped(run_sheet(board_machine(), sheet), 2, message)
   })
 }
 
@@ -415,7 +402,7 @@ const strips_header = "setup,order,strip,board,from_mm,to_mm,panels_mm\n"
 
 test "strips.csv has the sizes that are made, and not those that were asked for" with scenarios {
   with_tool(() => {
-    expect run_sheet(plant(6, 7), panels_header + mixed_rows).exit_code == 0
+    expect run_sheet(plain_machine(6, 7), panels_header + mixed_rows).exit_code == 0
     expected = """
       1,mix,1,,174.0,525.0,100.5+150.0+100.5
       1,mix,2,,525.0,805.5,80.5+200.0
@@ -429,7 +416,7 @@ test "strips.csv has the sizes that are made, and not those that were asked for"
 
 test "strips.csv numbers each setup's strips, and gives its board" with scenarios {
   with_tool(() => {
-    expect run_sheet(plant_with_boards(), board_header + board_rows).exit_code == 0
+    expect run_sheet(board_machine(), board_header + board_rows).exit_code == 0
     expected = """
       1,wine,1,C,638.0,1000.0,102.0+158.0+102.0
       1,wine,2,C,1000.0,1362.0,102.0+158.0+102.0
@@ -448,7 +435,7 @@ test "strips.csv numbers each setup's strips, and gives its board" with scenario
 
 test "strips.csv leaves out a board that's ignored" with scenarios {
   with_tool(() => {
-    expect run_sheet(plant(3, 4), "{board_header}wine,1,400,200,150,,C\n").exit_code == 0
+    expect run_sheet(plain_machine(3, 4), "{board_header}wine,1,400,200,150,,C\n").exit_code == 0
     expect read_file("out/strips.csv")
       == "{strips_header}1,wine,1,,825.0,1175.0,100.0+150.0+100.0\n"
   })
@@ -486,7 +473,7 @@ test "a jammed knife is left alone for one run, and is used again in the next" w
       0001.slt  pads             3      600.0            400.0
       total                             600.0
       """
-    expect run_sheet(plant(4, 3), "{sheets_header}pads,2,500\n", "--from start --jammed K4")
+    expect run_sheet(plain_machine(4, 3), "{sheets_header}pads,2,500\n", "--from start --jammed K4")
       == CommandResult { stdout: "{jammed_table}\n" }
     expect history("out/positions.csv", "K4") == ["jammed 3300", "jammed 3300"]
     expect history("out/positions.csv", "K3") == ["parked 2200", "cut 3000"]
@@ -526,7 +513,7 @@ test "a knife and a wheel can both be jammed" with scenarios {
       0002.slt  half             5      676.5            375.0
       total                            2451.5
       """
-    expect run_sheet(plant(4, 3), sheet, "--from start --jammed K1 --jammed W3")
+    expect run_sheet(plain_machine(4, 3), sheet, "--from start --jammed K1 --jammed W3")
       == CommandResult { stdout: "{table_text}\n" }
     expect history("out/positions.csv", "K1") == ["jammed 0", "jammed 0", "jammed 0"]
     expect history("out/positions.csv", "W3") == ["jammed 3900", "jammed 3900", "jammed 3900"]
@@ -534,16 +521,11 @@ test "a knife and a wheel can both be jammed" with scenarios {
 }
 
 test "a jammed wheel isn't lowered, even though it stands on a crease" with scenarios {
-  listed = [
-    plant_rail("slitter", 100, "K", "knife", 2),
-    plant_rail("front", 60, "F", "wheel", 1),
-    plant_rail("rear", 60, "R", "wheel", 2),
-  ]
-
+  machine = machine_with([("KK", 100), ("F", 60), ("RR", 60)], :narrow)
   with_tool(() => {
     write_start([("K1", 1600), ("K2", 2400), ("F1", 1850), ("R1", 200), ("R2", 600)])
     expect_made(
-      run_sheet(plant_of(listed), "{header}wine,1,400,200,150\n", "--from start --jammed F1"),
+      run_sheet(machine, "{header}wine,1,400,200,150\n", "--from start --jammed F1"),
       "0001.slt  wine             4     1650.0            825.0",
     )
 
@@ -558,7 +540,7 @@ test "plain sheets run with every wheel jammed at home, and one named twice" wit
   with_tool(() => {
     options = "--jammed W1 --jammed W2 --jammed W3 --jammed W2"
     expect_made(
-      run_sheet(plant(4, 3), "{sheets_header}pads,3,450\n", options),
+      run_sheet(plain_machine(4, 3), "{sheets_header}pads,3,450\n", options),
       "0001.slt  pads             4     3400.0           1375.0",
     )
 
@@ -568,7 +550,7 @@ test "plain sheets run with every wheel jammed at home, and one named twice" wit
 
 test "a tool is jammed where the setup that --after names has it" with scenarios {
   with_tool(() => {
-    expect run_sheet(plant(3, 0), "{sheets_header}a,2,700\nb,2,300\n").exit_code == 0
+    expect run_sheet(plain_machine(3, 0), "{sheets_header}a,2,700\nb,2,300\n").exit_code == 0
     write_file("rest", "{sheets_header}c,1,600\n")
     options = "--from out/positions.csv --after 1 --jammed K3"
     expect run_command("machine rest -o second {options}").exit_code == 0
@@ -587,7 +569,7 @@ test "an order that needs a jammed tool is refused" with scenarios {
   )
 
   with_tool(() => {
-    found = run_sheet(plant(4, 3), "{sheets_header}{row}\n", "--jammed {tool}")
+    found = run_sheet(plain_machine(4, 3), "{sheets_header}{row}\n", "--jammed {tool}")
     expect_stopped(found, 1, "line 2: order {message}")
   })
 }
@@ -595,7 +577,7 @@ test "an order that needs a jammed tool is refused" with scenarios {
 test "an unknown jammed tool is refused by its name" with scenarios {
   name = each("k1", "K5", "slitter", "-K1", "Ké", "K1 ", `12" knife`)
   with_tool(() => {
-    expect run_sheet(plant(4, 3), "{sheets_header}pads,2,500\n", "--jammed '{name}'")
+    expect run_sheet(plain_machine(4, 3), "{sheets_header}pads,2,500\n", "--jammed '{name}'")
       == CommandResult {
         exit_code: 2,
         stderr: "slitter: --jammed {name}: the machine has no such tool\n",
@@ -608,7 +590,7 @@ test "an unknown jammed tool is refused by its name" with scenarios {
 test "naming a tool as jammed doesn't excuse an unsafe start" with scenarios {
   with_tool(() => {
     write_start([("K1", 0), ("K2", 200), ("K3", 4001)])
-    expect run_sheet(plant(3, 0), "{sheets_header}pads,1,500\n", "--from start --jammed K3")
+    expect run_sheet(plain_machine(3, 0), "{sheets_header}pads,1,500\n", "--from start --jammed K3")
       == CommandResult {
         exit_code: 2,
         stderr: "slitter: start: \"K3\" is out of its reach, or too close to its left neighbor\n",
@@ -622,7 +604,7 @@ test "a capital or a no-break space in its heading doesn't lose the board" with 
   heading = each("Board", "board\u{a0}")
   with_tool(() => {
     expect_made(
-      run_sheet(plant_with_boards(), "{carton_header},{heading}\nwine,2,400,200,150,C\n"),
+      run_sheet(board_machine(), "{carton_header},{heading}\nwine,2,400,200,150,C\n"),
       "0001.slt  wine             7     6340.0           1162.0",
     )
 
@@ -635,7 +617,7 @@ test "every heading may have capitals, and other columns are still ignored" with
   rows = "mix,1,400,200,150,,B,rush,\"see Sales, then ship\"\nmix,1,,,,100+200+100,B,,"
   with_tool(() => {
     expect_made(
-      run_sheet(plant_with_boards(), "{headings}\n{rows}"),
+      run_sheet(board_machine(), "{headings}\n{rows}"),
       "0001.slt  mix              7     6278.5           1179.5",
     )
   })
@@ -644,7 +626,7 @@ test "every heading may have capitals, and other columns are still ignored" with
 test "two headings for the board are refused" with scenarios {
   with_tool(() => {
     expect_stopped(
-      run_sheet(plant_with_boards(), "{carton_header},board,Board\nwine,2,400,200,150,B,C\n"),
+      run_sheet(board_machine(), "{carton_header},board,Board\nwine,2,400,200,150,B,C\n"),
       2,
       `"two columns have the same name, on line 1"`,
     )
@@ -655,7 +637,7 @@ test "ditto marks are refused, and don't swallow the next order" with scenarios 
   rows = "a,1,400,300,200,rush\nb,1,400,300,250,\"\nc,1,400,300,260,\"\n"
   with_tool(() => {
     expect_stopped(
-      run_sheet(plant(3, 4), "{carton_header},note\n{rows}"),
+      run_sheet(plain_machine(3, 4), "{carton_header},note\n{rows}"),
       2,
       "line 3: a cell has a line break in it, perhaps after a stray quote or a ditto mark",
     )
@@ -686,16 +668,16 @@ fn expect_contradiction(found: CommandResult, file: Str, tool: Str) {
 test "a start whose position_mm was corrected, but not its step, is refused" with scenarios {
   with_tool(() => {
     write_file("start", corrected_start)
-    expect_contradiction(run_sheet(plant_with_boards(), wine_sheet, "--from start"), "start", "K2")
+    expect_contradiction(run_sheet(board_machine(), wine_sheet, "--from start"), "start", "K2")
   })
 }
 
 test "a start that was written before step_mm changed is refused" with scenarios {
   with_tool(() => {
-    write_file("machine", plant_with_boards())
+    write_file("machine", board_machine())
     write_file("orders", wine_sheet)
     expect run_command("machine orders -o first").exit_code == 0
-    finer = plant_with_boards().replace(`"step_mm": 0.5`, `"step_mm": 0.25`)
+    finer = board_machine().replace(`"step_mm": 0.5`, `"step_mm": 0.25`)
     found = run_sheet(finer, wine_sheet, "--from first/positions.csv")
     expect_contradiction(found, "first/positions.csv", "K1")
   })
@@ -714,7 +696,7 @@ test "position_mm may be rounded or empty, and only the start's is compared" wit
   with_tool(() => {
     write_file("start", "{corrected_start}\n{later}\n")
     expect_made(
-      run_sheet(plant_with_boards(), wine_sheet, "--from start"),
+      run_sheet(board_machine(), wine_sheet, "--from start"),
       "0001.slt  wine             1      100.0            100.0",
     )
   })
@@ -722,14 +704,14 @@ test "position_mm may be rounded or empty, and only the start's is compared" wit
 
 test "nothing moves between two crowded orders that are alike" with scenarios {
   with_tool(() => {
-    found = run_on(owners_machine(6), "a,17,300,110,25\nb,17,300,110,25")
+    found = run_on(mixed_machine(6), "a,17,300,110,25\nb,17,300,110,25")
     expect found.stdout.lines()[2] == "0002.slt  b                0        0.0              0.0"
   })
 }
 
 test "nothing moves when a crowded order is run again from its own end" with scenarios {
   with_tool(() => {
-    expect run_on(owners_machine(6), "a,15,300,70,55").exit_code == 0
+    expect run_on(mixed_machine(6), "a,15,300,70,55").exit_code == 0
     write_file("orders", "{header}a,15,300,70,55\nb,15,300,70,55\n")
     table_text = """
       file      order  tools_moved  travel_mm  longest_move_mm

@@ -1,7 +1,8 @@
 import random
 import ./changeover { Fault }
 import ./helpers {
-  Run, ToolCount, distances, least_travel_by_choices, machine_with, model_is_safe, planted_run,
+  Run, ToolCount, distances, least_travel_by_choices, machine_with, mixed_rail, model_is_safe,
+  planted_run,
 }
 import ./legacy { Legacy, Setup }
 import ./machine { Length }
@@ -77,7 +78,7 @@ test "on up to eight rails, an order is called crowded just when it is, and is t
   for _ in 0..1000 {
     rail_count = 2 + rng.below(7)
     spacings = List.filled_by(rail_count, _ => 40 + rng.below(110))
-    machine = Machine.parse(machine_with(spacings.map(spacing => ("KWWKWWKWWKWWK", spacing))))
+    machine = Machine.parse(machine_with(spacings.map(spacing => (mixed_rail.0, spacing))))
     (order, lines) = narrow_order(edit rng, rail_count)
 
     smallest = spacings.sorted()[0]

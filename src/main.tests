@@ -14,18 +14,68 @@ const machine_json = `
       {"name": "K3", "kind": "knife", "from_mm": 900}]}]}
   `
 
-const header = "order,across,length_mm,width_mm,height_mm\n"
-
-fn with_tool(scene: fn()) {
-  lineup = "{header}small,1,300,200,100\ntall,1,300,200,401\n"
+fn with_program(scene: fn()) {
+  lineup = orders_csv(sizes, "small,1,300,200,100\ntall,1,300,200,401")
   files: List<(Str, [u8])> = [("machine", machine_json), ("orders", lineup)]
   scenarios.run(main, autostart: false, files: files, scene)
 }
 
+fn mixed_machine(rail_count: Size) -> Text { machine_with(List.filled(rail_count, mixed_rail)) }
+
+// A narrow machine with its knives on one rail, and any wheels on another.
+fn plain_machine(knives: Size, wheels: Size, boards: [Str] = []) -> Text {
+  (slitter, scorer) = ("K".repeat(knives), "W".repeat(wheels))
+  listed: List<(Str, Int)> = [(slitter, 100), (scorer, 60)]
+  machine_with(listed.filter(((pattern, _)) => not pattern.is_empty()), :narrow, boards)
+}
+
+fn board_machine() -> Text {
+  b = `{"name": "B", "flap_mm": 1.5, "height_mm": 6}`
+  c = `{"name": "C", "flap_mm": 2, "height_mm": 8}`
+  plain_machine(3, 4, [b, c])
+}
+
+// The columns that give a carton's sizes.
+const sizes = "length_mm,width_mm,height_mm"
+
+// Returns a file of orders, with these columns after `order` and `across`.
+fn orders_csv(columns: Str, rows: Str) -> Text { "order,across,{columns}\n{rows}\n" }
+
+fn write_start(steps: [(Str, Int)]) {
+  rows = steps.map(((tool, step)) => "0,{tool},{step}\n")
+  write_file("start", "setup,tool,step\n{rows.join("")}")
+}
+
+fn run_on(machine: Str, lineup: Str, options: Str = "") -> CommandResult {
+  write_file("machine", machine)
+  write_file("orders", lineup)
+  run_command("machine orders -o out {options}")
+}
+
+// The run succeeded, and its table begins with this row.
+fn expect_made(found: CommandResult, row: Str) {
+  expect found.exit_code == 0 and found.stderr == ""
+  expect found.stdout.lines()[1] == row
+}
+
+// The run printed only this message, and saved nothing.
+fn expect_stopped(found: CommandResult, exit_code: u8, message: Str) {
+  expect found == CommandResult { exit_code, stderr: "slitter: {message}\n" }
+  expect read_file_bytes("out/0001.slt") is none
+}
+
 fn saved(path: Str) -> List<u8> { read_file_bytes(path) else panic("the file wasn't saved") }
 
+// Returns one tool's state and step in each setup.
+fn history(path: Str, tool: Str) -> List<Text> {
+  rows = (read_file(path) else panic("the file wasn't saved")).lines()
+    .map(line => { line.split(',').map(cell => Text(cell)) })
+
+  rows.filter(row => row[3] == tool).map(row => "{row[4]} {row[5]}")
+}
+
 test "the saved files decode to the orders, and their travel is reported" with scenarios {
-  with_tool(() => {
+  with_program(() => {
     table_text = """
       file      order  tools_moved  travel_mm  longest_move_mm
       0001.slt  small            4     1700.0            500.0
@@ -45,41 +95,38 @@ test "the saved files decode to the orders, and their travel is reported" with s
 }
 
 test "one impossible order stops the whole run" with scenarios {
-  with_tool(() => {
-    write_file("orders", "{header}small,1,300,200,100\nhuge,1,900,800,201\n")
-    expect run_command("machine orders -o out") == CommandResult {
-      exit_code: 1,
-      stderr: "slitter: orders: line 3: order huge is wider than the ribbon\n",
-    }
-
-    expect read_file_bytes("out/0001.slt") is none
+  with_program(() => {
+    write_file("orders", orders_csv(sizes, "small,1,300,200,100\nhuge,1,900,800,201"))
+    expect_stopped(
+      run_command("machine orders -o out"),
+      1,
+      "orders: line 3: order huge is wider than the ribbon",
+    )
   })
 }
 
 test "bad input is reported with its file" with scenarios {
-  with_tool(() => {
-    expect run_command("missing orders -o out")
-      == CommandResult { exit_code: 2, stderr: "slitter: \"missing\": no such file or folder\n" }
-    write_file("orders", header)
-    expect run_command("machine orders -o out")
-      == CommandResult { exit_code: 2, stderr: "slitter: orders: there are no orders\n" }
+  with_program(() => {
+    expect_stopped(run_command("missing orders -o out"), 2, "\"missing\": no such file or folder")
+    write_file("orders", "order,across,{sizes}\n")
+    expect_stopped(run_command("machine orders -o out"), 2, "orders: there are no orders")
     expect run_command("machine orders").exit_code == 2
   })
 }
 
 test "nothing is saved if the old decoder disagrees" with scenarios {
   Legacy.decode.answer_next(Setup { positions: [0; 5], lowered: [false; 5] })
-  with_tool(() => {
+  with_program(() => {
     expect run_command("machine orders -o out").exit_code == 4
     expect read_file_bytes("out/0001.slt") is none
   })
 }
 
 test "an earlier run's files are never overwritten" with scenarios {
-  with_tool(() => {
+  with_program(() => {
     expect run_command("machine orders -o out").exit_code == 0
     before = saved("out/0001.slt")
-    write_file("orders", "{header}other,1,300,200,200\n")
+    write_file("orders", orders_csv(sizes, "other,1,300,200,200"))
     expect run_command("machine orders -o out") == CommandResult {
       exit_code: 3,
       stderr: "slitter: can't save the setups: \"out\": it already exists\n",
@@ -90,19 +137,19 @@ test "an earlier run's files are never overwritten" with scenarios {
 }
 
 test "whatever fails, all of the files are saved or none" with scenarios {
-  with_tool(() => check_all_or_nothing("machine orders -o out"))
+  with_program(() => check_all_or_nothing("machine orders -o out"))
 }
 
 test "two runs into one folder don't mix their files" with scenarios {
-  with_tool(() => {
-    write_file("others", "{header}other,1,300,200,200\n")
+  with_program(() => {
+    write_file("others", orders_csv(sizes, "other,1,300,200,200"))
     check_concurrent("machine orders -o out", "machine others -o out", busy: ["busy"])
   })
 }
 
 test "positions.csv lists every tool in every setup" with scenarios {
-  with_tool(() => {
-    write_file("orders", "{header}small,1,300,200,100\n")
+  with_program(() => {
+    write_file("orders", orders_csv(sizes, "small,1,300,200,100"))
     expect run_command("machine orders -o out").exit_code == 0
     expected = """
       setup,order,rail,tool,state,step,position_mm
@@ -122,8 +169,8 @@ test "positions.csv lists every tool in every setup" with scenarios {
 }
 
 test "an order's name can't run as a formula in a spreadsheet" with scenarios {
-  with_tool(() => {
-    write_file("orders", "{header}=1+1,1,300,200,100\n")
+  with_program(() => {
+    write_file("orders", orders_csv(sizes, "=1+1,1,300,200,100"))
     expect run_command("machine orders -o out").exit_code == 0
     expect saved("out/positions.csv").contains("'=1+1")
       and saved("out/travel.csv").contains("'=1+1")
@@ -135,160 +182,129 @@ test "a run can start where an earlier one ended, or partway through it" with sc
   (after, start): (Str, List<Step>) =
     each(("", [399, 599, 1401, 1601, 1800]), ("--after 1", [700, 900, 1100, 1300, 1800]))
 
-  with_tool(() => {
+  with_program(() => {
     expect run_command("machine orders -o first").exit_code == 0
-    write_file("rush", "{header}rush,1,300,300,100\n")
+    write_file("rush", orders_csv(sizes, "rush,1,300,300,100"))
     expect run_command("machine rush -o second --from first/positions.csv {after}").exit_code == 0
     expect Legacy.decode(start, saved("second/0001.slt")).positions == [600, 900, 1100, 1400, 1800]
   })
 }
 
 test "a start that can't be used is refused" with scenarios {
-  with_tool(() => {
+  with_program(() => {
     expect run_command("machine orders -o out --after 1").stderr.contains("--after needs --from")
     write_file("start", "setup,tool,step\n0,K1,0\n")
-    expect run_command("machine orders -o out --from start")
-      == CommandResult { exit_code: 2, stderr: "slitter: start: \"W1\" has no position\n" }
+    expect_stopped(
+      run_command("machine orders -o out --from start"),
+      2,
+      "start: \"W1\" has no position",
+    )
   })
 }
 
 test "a start that isn't in the file is refused, and no other is used" with scenarios {
-  with_tool(() => {
+  with_program(() => {
     expect run_command("machine orders -o first").exit_code == 0
-    expect run_command("machine orders -o out --from first/positions.csv --after 3")
-      == CommandResult {
-        exit_code: 2,
-        stderr: "slitter: first/positions.csv: the setup to start from isn't there\n",
-      }
-
-    expect read_file_bytes("out/0001.slt") is none
+    expect_stopped(
+      run_command("machine orders -o out --from first/positions.csv --after 3"),
+      2,
+      "first/positions.csv: the setup to start from isn't there",
+    )
   })
 }
 
-fn mixed_machine(rail_count: Size) -> Text { machine_with(List.filled(rail_count, mixed_rail)) }
-
-// A narrow machine with its knives on one rail, and any wheels on another.
-fn plain_machine(knives: Size, wheels: Size, boards: [Str] = []) -> Text {
-  (slitter, scorer) = ("K".repeat(knives), "W".repeat(wheels))
-  listed: List<(Str, Int)> = [(slitter, 100), (scorer, 60)]
-  machine_with(listed.filter(((pattern, _)) => not pattern.is_empty()), :narrow, boards)
-}
-
-fn board_machine() -> Text {
-  b = `{"name": "B", "flap_mm": 1.5, "height_mm": 6}`
-  c = `{"name": "C", "flap_mm": 2, "height_mm": 8}`
-  plain_machine(3, 4, [b, c])
-}
-
-fn run_on(machine: Str, rows: Str) -> CommandResult { run_sheet(machine, "{header}{rows}\n") }
-
-fn expect_stopped(found: CommandResult, exit_code: u8, message: Str) {
-  expect found == CommandResult { exit_code, stderr: "slitter: orders: {message}\n" }
-  expect read_file_bytes("out/0001.slt") is none
-}
-
-// The table of a run that has one order.
-fn expect_made(found: CommandResult, row: Str) {
-  expect found.exit_code == 0 and found.stderr == ""
-  expect found.stdout.lines()[1] == row
-}
-
 test "an order in centimeters is refused, and made once it's corrected" with scenarios {
-  with_tool(() => {
+  with_program(() => {
     expect_stopped(
-      run_on(mixed_machine(6), "shoes,3,40,30,20"),
+      run_on(mixed_machine(6), orders_csv(sizes, "shoes,3,40,30,20")),
       1,
-      "line 2: order shoes is too crowded: it has 7 lines from 1325.0 mm to 1425.0 mm, and the machine has 6 rails",
+      "orders: line 2: order shoes is too crowded: it has 7 lines from 1325.0 mm to 1425.0 mm, and the machine has 6 rails",
     )
 
     expect_made(
-      run_on(mixed_machine(6), "shoes,3,400,300,200"),
+      run_on(mixed_machine(6), orders_csv(sizes, "shoes,3,400,300,200")),
       "0001.slt  shoes           16     5690.0            830.0",
     )
   })
 }
 
 test "a crowded stretch is found in the middle of a wide order" with scenarios {
-  with_tool(() => {
+  with_program(() => {
     sample = "sample,8,900,63,63\nsample,2,900,20,10\nsample,8,900,63,63"
     expect_stopped(
-      run_on(mixed_machine(6), "wine,3,330,250,340\n{sample}"),
+      run_on(mixed_machine(6), orders_csv(sizes, "wine,3,330,250,340\n{sample}")),
       1,
-      "line 3: order sample is too crowded: it has 7 lines from 1338.5 mm to 1420.0 mm, and the machine has 6 rails",
+      "orders: line 3: order sample is too crowded: it has 7 lines from 1338.5 mm to 1420.0 mm, and the machine has 6 rails",
     )
 
     expect_stopped(
-      run_on(mixed_machine(8), "tubes,10,900,50,50\ntubes,3,900,20,10\ntubes,10,900,50,50"),
+      run_on(
+        mixed_machine(8),
+        orders_csv(sizes, "tubes,10,900,50,50\ntubes,3,900,20,10\ntubes,10,900,50,50"),
+      ),
       1,
-      "line 2: order tubes is too crowded: it has 9 lines from 1330.0 mm to 1425.0 mm, and the machine has 8 rails",
+      "orders: line 2: order tubes is too crowded: it has 9 lines from 1330.0 mm to 1425.0 mm, and the machine has 8 rails",
     )
   })
 }
 
 test "seven lines fit on six rails over exactly the spacing, and over no less" with scenarios {
   machine = machine_with([("KK", 110), ("K", 110), ("W", 110), ("W", 110), ("W", 110), ("W", 110)])
-  with_tool(() => {
+  with_program(() => {
     expect_stopped(
-      run_on(machine, "pens,2,900,30,24.9"),
+      run_on(machine, orders_csv(sizes, "pens,2,900,30,24.9")),
       1,
-      "line 2: order pens is too crowded: it has 7 lines from 1345.1 mm to 1454.9 mm, and the machine has 6 rails",
+      "orders: line 2: order pens is too crowded: it has 7 lines from 1345.1 mm to 1454.9 mm, and the machine has 6 rails",
     )
 
     expect_made(
-      run_on(machine, "pens,2,900,30,25"),
+      run_on(machine, orders_csv(sizes, "pens,2,900,30,25")),
       "0001.slt  pens             7     9690.0           1440.0",
     )
   })
 }
 
 test "an order of many narrow strips is made" with scenarios {
-  with_tool(() => {
+  with_program(() => {
     expect_made(
-      run_on(mixed_machine(6), "posts,18,900,63,63"),
+      run_on(mixed_machine(6), orders_csv(sizes, "posts,18,900,63,63")),
       "0001.slt  posts           63    38192.0           1292.5",
     )
   })
 }
 
-const panels_header = "order,across,length_mm,width_mm,height_mm,panels_mm\n"
-
-const mixed_rows =
-  "mix,1,400,201,150,\nmix,2,,,,80.2 + 200.2\nmix,1,,,,400\nmix,1,,,,70+70+90+110\n"
-
-fn run_sheet(machine: Str, sheet: Str, options: Str = "") -> CommandResult {
-  write_file("machine", machine)
-  write_file("orders", sheet)
-  run_command("machine orders -o out {options}")
-}
+const mixed_order = orders_csv(
+  "{sizes},panels_mm",
+  "mix,1,400,201,150,\nmix,2,,,,80.2 + 200.2\nmix,1,,,,400\nmix,1,,,,70+70+90+110",
+)
 
 test "one order makes a carton, half-slotted boxes, a plain sheet and a wrap" with scenarios {
-  with_tool(() => {
+  with_program(() => {
     table_text = """
       file      order  tools_moved  travel_mm  longest_move_mm
       0001.slt  mix             13    10230.5           1356.0
       total                           10230.5
       """
-    expect run_sheet(plain_machine(6, 7), panels_header + mixed_rows)
-      == CommandResult { stdout: "{table_text}\n" }
+    expect run_on(plain_machine(6, 7), mixed_order) == CommandResult { stdout: "{table_text}\n" }
   })
 }
 
 test "a machine without wheels runs plain sheets" with scenarios {
-  with_tool(() => {
+  with_program(() => {
     expect_stopped(
-      run_sheet(plain_machine(4, 0), "order,across,panels_mm\nlids,1,150+400\n"),
+      run_on(plain_machine(4, 0), orders_csv("panels_mm", "lids,1,150+400")),
       1,
-      "line 2: order lids needs 1 creasing wheel, and the machine has 0",
+      "orders: line 2: order lids needs 1 creasing wheel, and the machine has 0",
     )
 
-    sheet = "order,across,panels_mm\npads,3,600\n,,\nsheets,2,450\nsheets,1,700.5\n,,\n"
+    lineup = orders_csv("panels_mm", "pads,3,600\n,,\nsheets,2,450\nsheets,1,700.5\n,,")
     table_text = """
       file      order   tools_moved  travel_mm  longest_move_mm
       0001.slt  pads              4     3400.0           1600.0
       0002.slt  sheets            4      449.5            200.0
       total                             3849.5
       """
-    expect run_sheet(plain_machine(4, 0), sheet) == CommandResult { stdout: "{table_text}\n" }
+    expect run_on(plain_machine(4, 0), lineup) == CommandResult { stdout: "{table_text}\n" }
   })
 }
 
@@ -307,37 +323,35 @@ test "an order of panels is refused by its real widths and lines" with scenarios
     ),
   )
 
-  with_tool(() => {
+  with_program(() => {
     expect_stopped(
-      run_sheet(plain_machine(3, 4), "{panels_header}{rows}\n"),
+      run_on(plain_machine(3, 4), orders_csv("{sizes},panels_mm", rows)),
       1,
-      "line 2: order wrap {reason}",
+      "orders: line 2: order wrap {reason}",
     )
   })
 }
 
 test "a row with both panels and sizes is refused with its line" with scenarios {
-  with_tool(() => {
+  with_program(() => {
     expect_stopped(
-      run_sheet(
+      run_on(
         plain_machine(3, 4),
-        "{panels_header}pads,2,,,,500\nwine,2,400,200,150,100+150+100\n",
+        orders_csv("{sizes},panels_mm", "pads,2,,,,500\nwine,2,400,200,150,100+150+100"),
       ),
       2,
-      "line 3: a row needs either panels_mm, or all of length_mm, width_mm and height_mm",
+      "orders: line 3: a row needs either panels_mm, or all of length_mm, width_mm and height_mm",
     )
   })
 }
 
 test "during plain sheets, the raised wheels head for their next creases" with scenarios {
-  with_tool(() => {
-    sheet = "order,across,panels_mm\npads,1,1000\nlids,1,200+800\n"
-    expect run_sheet(plain_machine(2, 1), sheet).stdout.lines()[2].ends_with(" 0.0")
+  with_program(() => {
+    lineup = orders_csv("panels_mm", "pads,1,1000\nlids,1,200+800")
+    expect run_on(plain_machine(2, 1), lineup).stdout.lines()[2].ends_with(" 0.0")
     expect saved("out/positions.csv").contains("\n1,pads,rail1,W1,parked,1400,700.0\n")
   })
 }
-
-const board_header = "order,across,length_mm,width_mm,height_mm,panels_mm,board\n"
 
 const board_rows = """
   wine,2,400,200,150,,C
@@ -347,8 +361,10 @@ const board_rows = """
   bare,2,400,200,150,,
   """
 
+const board_orders = orders_csv("{sizes},panels_mm,board", board_rows)
+
 test "cartons get their board's allowances" with scenarios {
-  with_tool(() => {
+  with_program(() => {
     table_text = """
       file      order  tools_moved  travel_mm  longest_move_mm
       0001.slt  wine             7     6340.0           1162.0
@@ -358,30 +374,26 @@ test "cartons get their board's allowances" with scenarios {
       0005.slt  bare             6       36.0              9.0
       total                            6940.0
       """
-    expect run_sheet(board_machine(), board_header + board_rows)
-      == CommandResult { stdout: "{table_text}\n" }
+    expect run_on(board_machine(), board_orders) == CommandResult { stdout: "{table_text}\n" }
   })
 }
 
 test "a machine that lists no boards makes no allowance" with scenarios {
-  with_tool(() => {
+  with_program(() => {
     expect_made(
-      run_sheet(
-        plain_machine(3, 4),
-        "order,across,length_mm,width_mm,height_mm,board\nwine,2,400,200,150,C\n",
-      ),
+      run_on(plain_machine(3, 4), orders_csv("{sizes},board", "wine,2,400,200,150,C")),
       "0001.slt  wine             7     6340.0           1150.0",
     )
   })
 }
 
 test "allowances can make an order too wide" with scenarios {
-  with_tool(() => {
-    sheet = "order,across,length_mm,width_mm,height_mm,board\nfits,2,600,500,400,\nthick,2,600,500,400,C\n"
+  with_program(() => {
+    lineup = orders_csv("{sizes},board", "fits,2,600,500,400,\nthick,2,600,500,400,C")
     expect_stopped(
-      run_sheet(board_machine(), sheet),
+      run_on(board_machine(), lineup),
       1,
-      "line 3: order thick is wider than the ribbon",
+      "orders: line 3: order thick is wider than the ribbon",
     )
   })
 }
@@ -392,17 +404,17 @@ test "a second board in one order, or an unknown one, is refused with its line" 
     ("E", "line 3: the machine has no board E"),
   )
 
-  with_tool(() => {
-    sheet = "{board_header}pair,1,400,200,150,,C\npair,1,,,,500,{board}\n"
-    expect_stopped(run_sheet(board_machine(), sheet), 2, message)
+  with_program(() => {
+    lineup = orders_csv("{sizes},panels_mm,board", "pair,1,400,200,150,,C\npair,1,,,,500,{board}")
+    expect_stopped(run_on(board_machine(), lineup), 2, "orders: {message}")
   })
 }
 
 const strips_header = "setup,order,strip,board,from_mm,to_mm,panels_mm\n"
 
 test "strips.csv has the sizes that are made, and not those that were asked for" with scenarios {
-  with_tool(() => {
-    expect run_sheet(plain_machine(6, 7), panels_header + mixed_rows).exit_code == 0
+  with_program(() => {
+    expect run_on(plain_machine(6, 7), mixed_order).exit_code == 0
     expected = """
       1,mix,1,,174.0,525.0,100.5+150.0+100.5
       1,mix,2,,525.0,805.5,80.5+200.0
@@ -415,8 +427,8 @@ test "strips.csv has the sizes that are made, and not those that were asked for"
 }
 
 test "strips.csv numbers each setup's strips, and gives its board" with scenarios {
-  with_tool(() => {
-    expect run_sheet(board_machine(), board_header + board_rows).exit_code == 0
+  with_program(() => {
+    expect run_on(board_machine(), board_orders).exit_code == 0
     expected = """
       1,wine,1,C,638.0,1000.0,102.0+158.0+102.0
       1,wine,2,C,1000.0,1362.0,102.0+158.0+102.0
@@ -434,30 +446,18 @@ test "strips.csv numbers each setup's strips, and gives its board" with scenario
 }
 
 test "strips.csv leaves out a board that's ignored" with scenarios {
-  with_tool(() => {
-    expect run_sheet(plain_machine(3, 4), "{board_header}wine,1,400,200,150,,C\n").exit_code == 0
+  with_program(() => {
+    expect run_on(
+      plain_machine(3, 4),
+      orders_csv("{sizes},panels_mm,board", "wine,1,400,200,150,,C"),
+    ).exit_code == 0
     expect read_file("out/strips.csv")
       == "{strips_header}1,wine,1,,825.0,1175.0,100.0+150.0+100.0\n"
   })
 }
 
-fn write_start(steps: [(Str, Int)]) {
-  rows = steps.map(((tool, step)) => "0,{tool},{step}\n")
-  write_file("start", "setup,tool,step\n{rows.join("")}")
-}
-
-// Returns one tool's state and step in each setup.
-fn history(path: Str, tool: Str) -> List<Text> {
-  rows = (read_file(path) else panic("the file wasn't saved")).lines()
-    .map(line => { line.split(',').map(cell => Text(cell)) })
-
-  rows.filter(row => row[3] == tool).map(row => "{row[4]} {row[5]}")
-}
-
-const sheets_header = "order,across,panels_mm\n"
-
 test "a jammed knife is left alone for one run, and is used again in the next" with scenarios {
-  with_tool(() => {
+  with_program(() => {
     write_start([
       ("K1", 800),
       ("K2", 1800),
@@ -473,8 +473,11 @@ test "a jammed knife is left alone for one run, and is used again in the next" w
       0001.slt  pads             3      600.0            400.0
       total                             600.0
       """
-    expect run_sheet(plain_machine(4, 3), "{sheets_header}pads,2,500\n", "--from start --jammed K4")
-      == CommandResult { stdout: "{jammed_table}\n" }
+    expect run_on(
+      plain_machine(4, 3),
+      orders_csv("panels_mm", "pads,2,500"),
+      "--from start --jammed K4",
+    ) == CommandResult { stdout: "{jammed_table}\n" }
     expect history("out/positions.csv", "K4") == ["jammed 3300", "jammed 3300"]
     expect history("out/positions.csv", "K3") == ["parked 2200", "cut 3000"]
     expect Legacy.decode([800, 1800, 2200, 3300, 600, 1400, 3000], saved("out/0001.slt")) == Setup {
@@ -482,7 +485,7 @@ test "a jammed knife is left alone for one run, and is used again in the next" w
       lowered: [true, true, true, false, false, false, false],
     }
 
-    write_file("later", "{sheets_header}trays,3,400\n")
+    write_file("later", orders_csv("panels_mm", "trays,3,400"))
     repaired_table = """
       file      order  tools_moved  travel_mm  longest_move_mm
       0001.slt  trays            4      650.0            300.0
@@ -495,7 +498,7 @@ test "a jammed knife is left alone for one run, and is used again in the next" w
 }
 
 test "a knife and a wheel can both be jammed" with scenarios {
-  with_tool(() => {
+  with_program(() => {
     write_start([
       ("K1", 0),
       ("K2", 600),
@@ -506,14 +509,15 @@ test "a knife and a wheel can both be jammed" with scenarios {
       ("W3", 3900),
     ])
 
-    sheet = "{panels_header}wine,1,400,200,150,\nwine,1,,,,600\nhalf,2,,,,150+400.5\n"
+    lineup =
+      orders_csv("{sizes},panels_mm", "wine,1,400,200,150,\nwine,1,,,,600\nhalf,2,,,,150+400.5")
     table_text = """
       file      order  tools_moved  travel_mm  longest_move_mm
       0001.slt  wine             5     1775.0            575.0
       0002.slt  half             5      676.5            375.0
       total                            2451.5
       """
-    expect run_sheet(plain_machine(4, 3), sheet, "--from start --jammed K1 --jammed W3")
+    expect run_on(plain_machine(4, 3), lineup, "--from start --jammed K1 --jammed W3")
       == CommandResult { stdout: "{table_text}\n" }
     expect history("out/positions.csv", "K1") == ["jammed 0", "jammed 0", "jammed 0"]
     expect history("out/positions.csv", "W3") == ["jammed 3900", "jammed 3900", "jammed 3900"]
@@ -522,10 +526,10 @@ test "a knife and a wheel can both be jammed" with scenarios {
 
 test "a jammed wheel isn't lowered, even though it stands on a crease" with scenarios {
   machine = machine_with([("KK", 100), ("F", 60), ("RR", 60)], :narrow)
-  with_tool(() => {
+  with_program(() => {
     write_start([("K1", 1600), ("K2", 2400), ("F1", 1850), ("R1", 200), ("R2", 600)])
     expect_made(
-      run_sheet(machine, "{header}wine,1,400,200,150\n", "--from start --jammed F1"),
+      run_on(machine, orders_csv(sizes, "wine,1,400,200,150"), "--from start --jammed F1"),
       "0001.slt  wine             4     1650.0            825.0",
     )
 
@@ -537,10 +541,10 @@ test "a jammed wheel isn't lowered, even though it stands on a crease" with scen
 }
 
 test "plain sheets run with every wheel jammed at home, and one named twice" with scenarios {
-  with_tool(() => {
+  with_program(() => {
     options = "--jammed W1 --jammed W2 --jammed W3 --jammed W2"
     expect_made(
-      run_sheet(plain_machine(4, 3), "{sheets_header}pads,3,450\n", options),
+      run_on(plain_machine(4, 3), orders_csv("panels_mm", "pads,3,450"), options),
       "0001.slt  pads             4     3400.0           1375.0",
     )
 
@@ -549,9 +553,9 @@ test "plain sheets run with every wheel jammed at home, and one named twice" wit
 }
 
 test "a tool is jammed where the setup that --after names has it" with scenarios {
-  with_tool(() => {
-    expect run_sheet(plain_machine(3, 0), "{sheets_header}a,2,700\nb,2,300\n").exit_code == 0
-    write_file("rest", "{sheets_header}c,1,600\n")
+  with_program(() => {
+    expect run_on(plain_machine(3, 0), orders_csv("panels_mm", "a,2,700\nb,2,300")).exit_code == 0
+    write_file("rest", orders_csv("panels_mm", "c,1,600"))
     options = "--from out/positions.csv --after 1 --jammed K3"
     expect run_command("machine rest -o second {options}").exit_code == 0
     expect history("second/positions.csv", "K3") == ["jammed 3400", "jammed 3400"]
@@ -568,43 +572,43 @@ test "an order that needs a jammed tool is refused" with scenarios {
     ),
   )
 
-  with_tool(() => {
-    found = run_sheet(plain_machine(4, 3), "{sheets_header}{row}\n", "--jammed {tool}")
-    expect_stopped(found, 1, "line 2: order {message}")
+  with_program(() => {
+    found = run_on(plain_machine(4, 3), orders_csv("panels_mm", row), "--jammed {tool}")
+    expect_stopped(found, 1, "orders: line 2: order {message}")
   })
 }
 
 test "an unknown jammed tool is refused by its name" with scenarios {
-  name = each("k1", "K5", "slitter", "-K1", "Ké", "K1 ", `12" knife`)
-  with_tool(() => {
-    expect run_sheet(plain_machine(4, 3), "{sheets_header}pads,2,500\n", "--jammed '{name}'")
-      == CommandResult {
-        exit_code: 2,
-        stderr: "slitter: --jammed {name}: the machine has no such tool\n",
-      }
-
-    expect read_file_bytes("out/0001.slt") is none
+  name = each("k1", "K5", "rail0", "-K1", "Ké", "K1 ", `12" knife`)
+  with_program(() => {
+    expect_stopped(
+      run_on(plain_machine(4, 3), orders_csv("panels_mm", "pads,2,500"), "--jammed '{name}'"),
+      2,
+      "--jammed {name}: the machine has no such tool",
+    )
   })
 }
 
 test "naming a tool as jammed doesn't excuse an unsafe start" with scenarios {
-  with_tool(() => {
+  with_program(() => {
     write_start([("K1", 0), ("K2", 200), ("K3", 4001)])
-    expect run_sheet(plain_machine(3, 0), "{sheets_header}pads,1,500\n", "--from start --jammed K3")
-      == CommandResult {
-        exit_code: 2,
-        stderr: "slitter: start: \"K3\" is out of its reach, or too close to its left neighbor\n",
-      }
+    expect_stopped(
+      run_on(
+        plain_machine(3, 0),
+        orders_csv("panels_mm", "pads,1,500"),
+        "--from start --jammed K3",
+      ),
+      2,
+      "start: \"K3\" is out of its reach, or too close to its left neighbor",
+    )
   })
 }
 
-const carton_header = "order,across,length_mm,width_mm,height_mm"
-
 test "a capital or a no-break space in its heading doesn't lose the board" with scenarios {
   heading = each("Board", "board\u{a0}")
-  with_tool(() => {
+  with_program(() => {
     expect_made(
-      run_sheet(board_machine(), "{carton_header},{heading}\nwine,2,400,200,150,C\n"),
+      run_on(board_machine(), orders_csv("{sizes},{heading}", "wine,2,400,200,150,C")),
       "0001.slt  wine             7     6340.0           1162.0",
     )
 
@@ -615,36 +619,36 @@ test "a capital or a no-break space in its heading doesn't lose the board" with 
 test "every heading may have capitals, and other columns are still ignored" with scenarios {
   headings = "ORDER,Across,Length_mm,Width_mm,Height_mm,Panels_MM,board\u{a0},Note,note"
   rows = "mix,1,400,200,150,,B,rush,\"see Sales, then ship\"\nmix,1,,,,100+200+100,B,,"
-  with_tool(() => {
+  with_program(() => {
     expect_made(
-      run_sheet(board_machine(), "{headings}\n{rows}"),
+      run_on(board_machine(), "{headings}\n{rows}"),
       "0001.slt  mix              7     6278.5           1179.5",
     )
   })
 }
 
 test "two headings for the board are refused" with scenarios {
-  with_tool(() => {
+  with_program(() => {
     expect_stopped(
-      run_sheet(board_machine(), "{carton_header},board,Board\nwine,2,400,200,150,B,C\n"),
+      run_on(board_machine(), orders_csv("{sizes},board,Board", "wine,2,400,200,150,B,C")),
       2,
-      `"two columns have the same name, on line 1"`,
+      `orders: "two columns have the same name, on line 1"`,
     )
   })
 }
 
 test "ditto marks are refused, and don't swallow the next order" with scenarios {
-  rows = "a,1,400,300,200,rush\nb,1,400,300,250,\"\nc,1,400,300,260,\"\n"
-  with_tool(() => {
+  rows = "a,1,400,300,200,rush\nb,1,400,300,250,\"\nc,1,400,300,260,\""
+  with_program(() => {
     expect_stopped(
-      run_sheet(plain_machine(3, 4), "{carton_header},note\n{rows}"),
+      run_on(plain_machine(3, 4), orders_csv("{sizes},note", rows)),
       2,
-      "line 3: a cell has a line break in it, perhaps after a stray quote or a ditto mark",
+      "orders: line 3: a cell has a line break in it, perhaps after a stray quote or a ditto mark",
     )
   })
 }
 
-const wine_sheet = "{carton_header},board\nwine,2,400,200,150,C\n"
+const wine_order = orders_csv("{sizes},board", "wine,2,400,200,150,C")
 
 // K2's position_mm has been corrected, but its step hasn't.
 const corrected_start = """
@@ -658,28 +662,26 @@ const corrected_start = """
   0,W4,2520,1260.0
   """
 
-fn expect_contradiction(found: CommandResult, file: Str, tool: Str) {
-  message =
-    "{tool}'s position_mm must be empty, or a number whose nearest step is the one in its row"
-  expect found == CommandResult { exit_code: 2, stderr: "slitter: {file}: {message}\n" }
-  expect read_file_bytes("out/0001.slt") is none
+fn contradiction(tool: Str) -> Text {
+  "{tool}'s position_mm must be empty, or a number whose nearest step is the one in its row"
 }
 
 test "a start whose position_mm was corrected, but not its step, is refused" with scenarios {
-  with_tool(() => {
+  with_program(() => {
     write_file("start", corrected_start)
-    expect_contradiction(run_sheet(board_machine(), wine_sheet, "--from start"), "start", "K2")
+    found = run_on(board_machine(), wine_order, "--from start")
+    expect_stopped(found, 2, "start: {contradiction("K2")}")
   })
 }
 
 test "a start that was written before step_mm changed is refused" with scenarios {
-  with_tool(() => {
+  with_program(() => {
     write_file("machine", board_machine())
-    write_file("orders", wine_sheet)
+    write_file("orders", wine_order)
     expect run_command("machine orders -o first").exit_code == 0
     finer = board_machine().replace(`"step_mm": 0.5`, `"step_mm": 0.25`)
-    found = run_sheet(finer, wine_sheet, "--from first/positions.csv")
-    expect_contradiction(found, "first/positions.csv", "K1")
+    found = run_on(finer, wine_order, "--from first/positions.csv")
+    expect_stopped(found, 2, "first/positions.csv: {contradiction("K1")}")
   })
 }
 
@@ -693,26 +695,26 @@ test "position_mm may be rounded or empty, and only the start's is compared" wit
     1,W3,2204,1102.0
     1,W4,2520,1260.0
     """
-  with_tool(() => {
+  with_program(() => {
     write_file("start", "{corrected_start}\n{later}\n")
     expect_made(
-      run_sheet(board_machine(), wine_sheet, "--from start"),
+      run_on(board_machine(), wine_order, "--from start"),
       "0001.slt  wine             1      100.0            100.0",
     )
   })
 }
 
 test "nothing moves between two crowded orders that are alike" with scenarios {
-  with_tool(() => {
-    found = run_on(mixed_machine(6), "a,17,300,110,25\nb,17,300,110,25")
+  with_program(() => {
+    found = run_on(mixed_machine(6), orders_csv(sizes, "a,17,300,110,25\nb,17,300,110,25"))
     expect found.stdout.lines()[2] == "0002.slt  b                0        0.0              0.0"
   })
 }
 
 test "nothing moves when a crowded order is run again from its own end" with scenarios {
-  with_tool(() => {
-    expect run_on(mixed_machine(6), "a,15,300,70,55").exit_code == 0
-    write_file("orders", "{header}a,15,300,70,55\nb,15,300,70,55\n")
+  with_program(() => {
+    expect run_on(mixed_machine(6), orders_csv(sizes, "a,15,300,70,55")).exit_code == 0
+    write_file("orders", orders_csv(sizes, "a,15,300,70,55\nb,15,300,70,55"))
     table_text = """
       file      order  tools_moved  travel_mm  longest_move_mm
       0001.slt  a                0        0.0              0.0

@@ -133,6 +133,15 @@ test "a line break is refused in a known heading or column too, after any fault 
   expect parse("{header}A,1,2,2,\n\"B\n\",1,2,2,2\n") fails Problem.wrong_sizes(2)
 }
 
+test "a row's line break is reported before its other faults, unless bad CSV comes first" {
+  end = each("\n", "\r\n")
+  above = "{header.trim()}{end}A,1,2,2,2{end}"
+  expect parse("{above}B,1,2,2,2,\"x{end}y\"") fails Problem.line_break(3)
+  expect parse("{above}\"B{end}C\"x,1,2,2,2") fails Problem.line_break(3)
+  expect parse("{above}\"B\"x,1,2,2,\"2{end}\"") fails csv.ParseError { line: 3, .. }
+  expect parse("{above}B,1{end}\"C{end}\",1,2,2,2") fails csv.ParseError { line: 3, .. }
+}
+
 const full_header = "order,across,length_mm,width_mm,height_mm,panels_mm\n"
 
 test "an order may mix cartons and panels" {

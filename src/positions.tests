@@ -36,6 +36,14 @@ test "odd tool names are read back as they were written" {
   expect read(machine, write(machine, [5, 50], [], []), none) == [5, 50]
 }
 
+// Both rules differ from the orders'.
+test "a cell may have a line break, and only a row of empty cells is skipped" {
+  machine = Machine.parse(two_knives.replace(`"B"`, `"B\nC"`))
+  expect read(machine, "setup,tool,step\n0,A,5\n,,\n0,\"B\nC\",50\n", none) == [5, 50]
+  expect read_rows("0,A,0\n,\n0,B,10\n") fails csv.ParseError { line: 3, kind: :wrong_cell_count }
+  expect read_rows("0,A,0\n , , \n0,B,10\n") fails csv.RecordError { line: 3, .. }
+}
+
 test "a last setup that was cut short isn't passed over for the one before it" {
   expect read_rows("0,A,0\n0,B,10\n1,A,20\n1,B,30\n2,A,40\n") fails Problem.missing_tool("B")
 }

@@ -154,3 +154,15 @@ test "naming a tool as jammed doesn't excuse an unsafe start" with scenarios {
     )
   })
 }
+
+test "a cut too near a jammed knife is refused" with scenarios {
+  with_program(() => {
+    write_start([("K1", 400), ("K2", 1400), ("K3", 2600), ("K4", 3600)])
+    lineup = orders_csv("panels_mm", "pads,1,500")
+    expect_stopped(
+      run_on(plain_machine(4, 0), lineup, "--from start --jammed K2"),
+      1,
+      "orders: line 2: order pads can't be set up: no knife can reach the cut at 750.0 mm and stay clear of the other tools",
+    )
+  })
+}

@@ -70,3 +70,24 @@ test "ditto marks are refused, and don't swallow the next order" with scenarios 
     )
   })
 }
+
+test "blank rows and a no-break space don't split an order" with scenarios {
+  rows = "\r\n,,,,\r\norder,across,panels_mm\r\npads,1,500\r\n , \r\npads\u{a0},1,300\r\n"
+  with_program(() => {
+    expect_made(
+      run_on(plain_machine(3, 0), rows),
+      "0001.slt  pads             3     2800.0           1200.0",
+    )
+  })
+}
+
+test "a fault above a line break is the one that's reported" with scenarios {
+  rows = "a,1,500,\nb,1,500,\na,1,300,\nc,1,400,\"\nd,1,400,\""
+  with_program(() => {
+    expect_stopped(
+      run_on(plain_machine(3, 0), ",,\n" + orders_csv("panels_mm,note", rows)),
+      2,
+      "orders: line 5: the rows of order a aren't together",
+    )
+  })
+}

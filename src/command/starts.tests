@@ -2,7 +2,8 @@
 import server/scenarios { run_command, write_file }
 import ../legacy { Legacy, Step }
 import ../main {
-  board_machine, expect_made, expect_stopped, orders_csv, run_on, saved, sizes, with_program,
+  board_machine, expect_made, expect_stopped, orders_csv, run_on, plain_machine, saved, sizes,
+  with_program, write_start,
 }
 
 test "a run can start where an earlier one ended, or partway through it" with scenarios {
@@ -25,6 +26,17 @@ test "a start that can't be used is refused" with scenarios {
       run_command("machine orders -o out --from start"),
       2,
       "start: \"W1\" has no position",
+    )
+  })
+}
+
+test "a start with two knives a step too close is refused" with scenarios {
+  with_program(() => {
+    write_start([("K1", 400), ("K2", 599), ("K3", 2600), ("K4", 3600)])
+    expect_stopped(
+      run_on(plain_machine(4, 0), orders_csv("panels_mm", "pads,1,600"), "--from start"),
+      2,
+      "start: \"K2\" is out of its reach, or too close to its left neighbor",
     )
   })
 }

@@ -1,12 +1,14 @@
 // Chooses the tools for a whole run of orders, to keep the total travel low.
 //
-// If the run is two orders taking turns, positions that make both may be too far off for any beam
-// to reach, so those get a search of their own.
+// An order that the tools already stand on keeps them. The others get the tools that the beam
+// search chooses, unless they're two orders in turn, and going once to make both is less travel.
 import ./bank { Bank, OutOfWork, Search }
-import ./beam { Plans }
+import ./beam { Plans, Route }
 import ./layout { Mark, is_left_to_right }
 import ./legacy { Step }
 import ./rails { Tool, has_one_spacing_per_rail }
+import ./standing { is_repeat }
+import ./turns
 
 // The work that a search may do to find a way to make one order, or to rule it out. It has to cover
 // any order that takes 2 seconds, and keep eight rails of 16 tools within 10 seconds and 2 GB.
@@ -32,83 +34,68 @@ pub spec fn is_impossible(tools: [Tool], orders: [List<Mark>], order: Size) -> B
   }
 }
 
-// One bank's tool for each of its marks in each order, the most travel that they need, and the work
-// that it took to choose them.
-data Route { tools: List<List<Size>>, travel: Int, work: Int }
+// The work that one bank took to find a way to make an order, and then to look for cheaper ways.
+data Work { deciding: Int, improving: Int }
 
-// Returns the working tool that stands on each mark, if they all have one.
-fn standing_on(tools: [Tool], positions: [Step], marks: [Mark]) -> List<Size>? {
-  var standing = Map<Mark, Size>()
-  for at, tool in tools {
-    if not tool.is_jammed { standing[Mark { kind: tool.kind, step: positions[at] }] = at }
-  }
-
-  if marks.all(mark => standing.has(mark)) { marks.map(mark => standing[mark]) } else { none }
-}
-
-// Returns the best route that the beams find, and takes the work of deciding each order from its
-// allowance. Looking for cheaper ways may use what's left, but isn't taken from it, so that whether
-// an order is decided doesn't depend on the orders around it.
-fn find_route(
+// Decides each order within its allowance, and returns the beams' best route through all but the
+// first `skipped` of them, along with the work that each took.
+fn route_order_by_order(
   bank: Bank,
   start: [Step],
   orders: [List<Mark>],
+  skipped: Size,
   effort: Size,
-  edit allowances: List<Int>,
-) -> Route {
+  allowances: [Int],
+) -> (Route, List<Work>) {
   claim if fails Impossible(e) { is_impossible(bank.tools, orders, e.order) }
 
-  var plans = Plans(start), kept = List<List<Size>>(), work = 0
+  var plans = Plans(start), work = List<Work>()
   shares = orders.map(marks => bank.share_of(marks))
   for order, marks in shares {
     var search = Search(marks, allowances[order])
     impossible = search.find_impossible(bank) catch OutOfWork(_) { fail Undecided { order } }
     if impossible is some(mark) { fail Impossible { order, mark } }
 
-    work += allowances[order] - search.work_left
-    allowances[order] = search.work_left
-
-    // Moving can't beat staying, but the beams could miss that on a crowded order.
-    if order == 0 and standing_on(bank.tools, start, marks) is some(tools) {
-      kept.push(tools)
-      continue
-    }
-
-    plans.extend(bank, edit search, shares[order..], effort)
-    work += allowances[order] - search.work_left
+    left = search.work_left
+    if order >= skipped { plans.extend(bank, edit search, shares[order..], effort) }
+    work.push(Work { deciding: allowances[order] - left, improving: left - search.work_left })
   }
 
-  cheapest = plans.cheapest()
-  Route { tools: kept + cheapest.tools, travel: cheapest.travel, work }
+  (plans.cheapest(), work)
 }
 
-// If the run is two orders taking turns, returns the marks of both from left to right. A cut and a
-// crease may then be on the same step.
-fn marks_of_turns(orders: [List<Mark>]) -> List<Mark>? {
-  if orders.size < 2 or any at in 2..orders.size { orders[at] != orders[at - 2] } { return none }
-  Set.of(orders[0] + orders[1]).keys().sorted_by(mark => (mark.step, Int(mark.kind)))
-}
-
-// Returns a route that keeps a tool on each mark of two orders that take turns, if the search finds
-// one. It takes them as one more order, with an allowance of its own.
-fn go_once(
+// Returns one bank's tool for each of its marks in each order. The work of deciding an order is
+// taken from its allowance, which leaves the rest for the next bank. Looking for cheaper ways isn't
+// taken from it, so that whether an order is decided doesn't depend on the orders around it.
+fn tools_in_bank(
   bank: Bank,
   start: [Step],
   orders: [List<Mark>],
   effort: Size,
   allowance: Int,
-) -> Route? {
-  both = bank.share_of(try marks_of_turns(orders))
-  var allowances: List<Int> = [allowance]
-  once = find_route(bank, start, [both], effort, edit allowances) catch _ { return none }
-  tool_on = Map.of_pairs(List.filled_by(both.size, at => (both[at], once.tools[0][at])))
-  var tools = orders.map(marks => bank.share_of(marks).map(mark => tool_on[mark]))
-  if standing_on(bank.tools, start, bank.share_of(orders[0])) is some(found) { tools[0] = found }
-  Route { ..once, tools }
+  edit allowances: List<Int>,
+) -> List<List<Size>> {
+  claim if fails Impossible(e) { is_impossible(bank.tools, orders, e.order) }
+
+  // Only the start's positions are known yet, so only the first order can keep its tools.
+  kept = orders.first_items(1)
+    .filter_map(marks => standing.tools_on(bank.tools, start, bank.share_of(marks)))
+
+  (route, work) = route_order_by_order(bank, start, orders, kept.size, effort, allowances)
+  for order, spent in work { allowances[order] -= spent.deciding }
+
+  work_so_far = work.sum(spent => spent.deciding + spent.improving)
+  limit = turns.allowance_for(orders.size, work_so_far, allowance)
+  once = turns.go_once(bank, start, orders, effort, limit)
+  if once is some(shared) and shared.travel < route.travel {
+    kept + orders[kept.size..].map(marks => bank.share_of(marks).map(mark => shared.tool_on[mark]))
+  } else {
+    kept + route.tools
+  }
 }
 
 // Returns the tools' jobs in orders that each differ from the one before.
-fn assign_changes(
+fn jobs_without_repeats(
   tools: [Tool],
   start: [Step],
   orders: [List<Mark>],
@@ -121,26 +108,17 @@ fn assign_changes(
   var jobs = List.filled<Jobs>(orders.size, List.filled(tools.size, none))
   var allowances = List.filled(orders.size, allowance)
   for each_bank in bank.split(tools) {
-    var route = find_route(each_bank, start, orders, effort, edit allowances)
-
-    // If neither of two orders comes back, going once can save little. So it gets about as much
-    // work as they took, and not seconds.
-    limit = if orders.size > 2 { allowance } else { min(route.work + allowance / 100, allowance) }
-    once = go_once(each_bank, start, orders, effort, limit)
-    if once is some(other) and other.travel < route.travel { route = other }
-
+    chosen = tools_in_bank(each_bank, start, orders, effort, allowance, edit allowances)
     for order, marks in orders {
-      for at, mark in each_bank.share_of(marks) { jobs[order][route.tools[order][at]] = mark.step }
+      for at, mark in each_bank.share_of(marks) { jobs[order][chosen[order][at]] = mark.step }
     }
   }
 
   jobs
 }
 
-fn is_repeat(orders: [List<Mark>], at: Size) -> Bool { at > 0 and orders[at] == orders[at - 1] }
-
 // Returns the tools' jobs in each order. The run is planned as if no order repeated the one before.
-pub fn assign(
+pub fn jobs_for_run(
   tools: [Tool],
   start: [Step],
   orders: [List<Mark>],
@@ -159,7 +137,8 @@ pub fn assign(
   }
 
   changes = List.filled_by(orders.size, at => at).filter(at => not is_repeat(orders, at))
-  planned = assign_changes(tools, start, changes.map(at => orders[at]), effort, allowance) catch e {
+  differing = changes.map(at => orders[at])
+  planned = jobs_without_repeats(tools, start, differing, effort, allowance) catch e {
     match e {
       Impossible(found) => fail Impossible { ..found, order: changes[found.order] }
       Undecided(found) => fail Undecided { order: changes[found.order] }

@@ -11,7 +11,7 @@ fn travel_when_pushed(
   allowance: Int = usual_allowance,
 ) -> Int {
   var positions = copy run.start, travel = 0
-  for order, jobs in assign(run.tools, run.start, run.orders, effort, allowance) {
+  for order, jobs in jobs_for_run(run.tools, run.start, run.orders, effort, allowance) {
     var made = List<Mark>()
     for at, job in jobs {
       expect job is none or not run.tools[at].is_jammed
@@ -28,16 +28,17 @@ fn travel_when_pushed(
 }
 
 test "the nearest tool takes a mark" {
-  expect assign(rail(0, "KK", 10, 100), [20, 80], [[cut(60)]]) == [[none, 60]]
+  expect jobs_for_run(rail(0, "KK", 10, 100), [20, 80], [[cut(60)]]) == [[none, 60]]
 }
 
 test "a farther tool takes it if the nearer one will be needed where it is" {
   orders: List<List<Mark>> = [[cut(60)], [cut(60)], [cut(60), cut(80)]]
-  expect assign(rail(0, "KK", 10, 100), [20, 80], orders) == [[60, none], [60, none], [60, 80]]
+  expect jobs_for_run(rail(0, "KK", 10, 100), [20, 80], orders)
+    == [[60, none], [60, none], [60, 80]]
 }
 
 test "an impossible order is named" {
-  expect assign(
+  expect jobs_for_run(
     rail(0, "KW", 10, 100),
     [0, 10],
     [[cut(5)], [crease(30), cut(50)]],
@@ -47,19 +48,22 @@ test "an impossible order is named" {
 test "an order is named by its place in the run, counting those that repeat" {
   (tools, start) = (rail(0, "KW", 10, 100), List<Step>.filled_by(2, at => 10 * at))
   (easy, hard, impossible) = ([cut(5)], [cut(5), crease(50)], [crease(30), cut(50)])
-  expect assign(tools, start, [easy, easy, impossible, impossible]) fails Impossible {
+  expect jobs_for_run(tools, start, [easy, easy, impossible, impossible]) fails Impossible {
     order: 2,
     ..,
   }
 
   allowance = work_to_decide(tools, easy)
-  expect assign(tools, start, [easy, easy, hard, hard], allowance: allowance) fails Undecided {
-    order: 2,
-  }
+  expect jobs_for_run(
+    tools,
+    start,
+    [easy, easy, hard, hard],
+    allowance: allowance,
+  ) fails Undecided { order: 2 }
 }
 
 test "an undecided order stays so, even if the tools stand on its lines" {
-  expect assign(
+  expect jobs_for_run(
     rail(0, "KW", 10, 100),
     [5, 50],
     [[cut(5), crease(50)]],
@@ -131,7 +135,7 @@ test "an order is found even if every cheap start is a dead end" {
   tools = rail(0, "W".repeat(24), 10, 1000) + rail(1, "W", 1, 1000) + rail(2, "W", 1, 1000)
   marks = List.filled_by(10, at => crease(100 + 50 * at)) + [crease(700), crease(701), crease(702)]
   start = List.filled_by<Step>(24, at => 770 + 10 * at) + [100, 150]
-  jobs = assign(tools, start, [marks])[0]
+  jobs = jobs_for_run(tools, start, [marks])[0]
   expect jobs.filter_map(job => job).sorted() == marks.map(mark => mark.step)
 }
 
@@ -209,7 +213,7 @@ test "knives and wheels share an order's allowance, and the order that's undecid
   (cuts, creases) = ([cut(10), cut(30), cut(50)], [crease(60), crease(70), crease(80)])
   orders: List<List<Mark>> = [cuts, creases, cuts[..] + creases]
   allowance = work_to_decide(tools, cuts)
-  expect assign(tools, [0, 10, 20, 0, 10, 20], orders, allowance: allowance) fails Undecided {
+  expect jobs_for_run(tools, [0, 10, 20, 0, 10, 20], orders, allowance: allowance) fails Undecided {
     order: 2,
   }
 }
@@ -288,12 +292,12 @@ test "on up to five tools, the nearest positions that make two orders are found,
       .filter(positions => pair.orders.all(marks => covers(pair.tools, positions, marks)))
       .map(positions => distances(pair.start, positions).sum())
       .min()
-    routes = bank.split(pair.tools).map(each_bank => {
-      go_once(each_bank, pair.start, pair.orders, usual_effort, usual_allowance)
+    per_bank = bank.split(pair.tools).map(each_bank => {
+      turns.go_once(each_bank, pair.start, pair.orders, usual_effort, usual_allowance)
     })
 
-    found = routes.filter_map(route => route?.travel)
-    expect least == if found.size == routes.size { found.sum() } else { none }
+    found = per_bank.filter_map(shared => shared?.travel)
+    expect least == if found.size == per_bank.size { found.sum() } else { none }
     if least is not none { shared_count += 1 }
   }
 
@@ -326,6 +330,6 @@ test "two orders in turn take no more than one that has all their lines" (
     if owner != 0 { pair[1].push(mark) }
   }
 
-  (turns, effort) = (Run { ..once, orders: in_turn(edit rng, pair) }, each(0, usual_effort))
-  expect travel_when_pushed(turns, effort) <= travel_when_pushed(once, effort)
+  (repeated, effort) = (Run { ..once, orders: in_turn(edit rng, pair) }, each(0, usual_effort))
+  expect travel_when_pushed(repeated, effort) <= travel_when_pushed(once, effort)
 }

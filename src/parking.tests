@@ -31,7 +31,7 @@ test "parking adds no travel, and makes no changeover longer" {
   var rng = random.new(3), shortened = 0
   for _ in 0..150 {
     run = small_run(edit rng, 6)
-    jobs = choice.assign(run.tools, run.start, run.orders)
+    jobs = choice.jobs_for_run(run.tools, run.start, run.orders)
     var positions = copy run.start, if_pushed = copy run.start, travel = 0
     for order, setup in park(run.tools, run.start, jobs) {
       expect model_is_safe(run.tools, setup.positions)
@@ -56,7 +56,7 @@ test "parking adds no travel, and makes no changeover longer" {
 test "on a large machine too, parking costs nothing" (seed: u32, count: ToolCount) {
   var rng = random.new(seed)
   run = planted_run(edit rng, count, 5)
-  jobs = choice.assign(run.tools, run.start, run.orders)
+  jobs = choice.jobs_for_run(run.tools, run.start, run.orders)
   var positions = copy run.start, if_pushed = copy run.start, extra_travel = 0
   for order, setup in park(run.tools, run.start, jobs) {
     next_if_pushed = pushed(run.tools, if_pushed, jobs[order])
@@ -74,7 +74,7 @@ test "on a large machine too, parking costs nothing" (seed: u32, count: ToolCoun
 
 // Little effort does to a roomy order what the usual effort does to a crowded one.
 fn setups_for(run: Run, effort: Size) -> List<Setup> {
-  park(run.tools, run.start, choice.assign(run.tools, run.start, run.orders, effort))
+  park(run.tools, run.start, choice.jobs_for_run(run.tools, run.start, run.orders, effort))
 }
 
 test "repeating any of a run's orders changes no setup" (seed: u32, count: ToolCount) {
@@ -102,7 +102,7 @@ test "a first order that the tools stand on costs nothing" (seed: u32, count: To
 test "a jammed tool stays where it is, and raised" (seed: u32, count: ToolCount) {
   var rng = random.new(seed)
   run = planted_run(edit rng, count, 5, jams: 3)
-  for setup in park(run.tools, run.start, choice.assign(run.tools, run.start, run.orders)) {
+  for setup in park(run.tools, run.start, choice.jobs_for_run(run.tools, run.start, run.orders)) {
     expect model_is_safe(run.tools, setup.positions)
     for at, tool in run.tools {
       if tool.is_jammed {

@@ -203,7 +203,7 @@ fn write_and_check(tools: [Tool], start: [Step], marks: [List<Mark>]) -> List<Ch
 
   claim if fails choice.Impossible(e) { choice.is_impossible(tools, marks, e.order) }
 
-  jobs = choice.assign(tools, start, marks)
+  jobs = choice.jobs_for_run(tools, start, marks)
   setups = parking.park(tools, start, jobs)
   var run = List<Changeover>(), positions = copy start
   for order, wanted in marks {

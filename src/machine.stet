@@ -1,7 +1,7 @@
 // Reads the description of a machine, and converts its millimeters to steps.
 import json { Json }
-import unicode
 import ./legacy { Step, max_step, max_tools }
+import ./names { Name, as_seen }
 import ./rails { Kind, Spacing, Tool }
 
 // Six places hold an inch machine's step exactly, as 1/64 in is 0.396875 mm.
@@ -10,19 +10,6 @@ pub type Millimeters = Decimal(6)
 // Nothing on a machine is a kilometer long, and the bound keeps the arithmetic from overflowing.
 pub type Position = Millimeters where 0 <= it <= 1_000_000
 pub type Length = Millimeters where 0 < it <= 1_000_000
-
-pub type Name = Text where not it.is_blank(), "can't be blank"
-
-// Two names give the same text if they differ only in spacing, in invisible characters, or in how
-// an accent is stored. Unlike `unicode.name_key`, this keeps 12a and 12A apart.
-pub fn as_seen(name: Str) -> Text {
-  var visible = ""
-  for char in name.chars {
-    if not unicode.is_default_ignorable(char) { visible.push_char(char) }
-  }
-
-  unicode.words(unicode.nfc(visible)).join(" ")
-}
 
 pub data Ribbon { from_mm: Position, to_mm: Position }
   where from_mm < to_mm, "from_mm must be less than to_mm"

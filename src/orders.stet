@@ -1,9 +1,10 @@
 // Reads the orders, in the sequence that they'll run.
 import csv
 import unicode
-import ./headings
 import ./legacy { max_tools }
-import ./machine { Board, Length, Millimeters, Name, as_seen }
+import ./machine { Board, Length, Millimeters }
+import ./names { Name, as_seen }
+import ./spreadsheet
 
 // A regular slotted carton. In an order that has a board, these are its inside sizes.
 pub data Carton { length: Length, width: Length, height: Length }
@@ -128,16 +129,16 @@ pub fn parse(text: Str, boards: [Board] = []) -> List<Order> {
   broken = find_line_break(sheet)
   if broken is some(line) { sheet = sheet.lines()[..line - 1].join("\n") }
 
-  var reader = headings.reader(sheet, csv.column_names<Row>())
-  var orders = List<Order>(), names = Set<Text>()
+  var reader = spreadsheet.named_reader(sheet, csv.column_names<Row>())
+  var orders = List<Order>(), begun = Set<Text>()
   while reader.next() {
     row = reader.decode<Row>(row_options)
     board = row.find_board(boards_by_name, reader.line)
     name = as_seen(row.order)
     if orders.is_empty() or as_seen(orders[orders.size - 1].name) != name {
       // A sheet that was sorted by another column would otherwise run as parts of orders.
-      if names.has(name) { fail Problem.split_order(row.order, reader.line) }
-      names.add(name)
+      if begun.has(name) { fail Problem.split_order(row.order, reader.line) }
+      begun.add(name)
       orders.push(Order { name: row.order, line: reader.line, board, rows: [] })
     }
 

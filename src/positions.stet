@@ -5,11 +5,11 @@ import decimal { Unbounded }
 import system
 import unicode
 import ./changeover { Changeover }
-import ./headings
 import ./legacy { Step }
 import ./machine { Length, Machine, Millimeters }
 import ./orders { Order }
 import ./rails { Tool, is_safe }
+import ./spreadsheet
 
 pub fn write(machine: Machine, start: [Step], orders: [Order], run: [Changeover]) -> Text {
   var writer = csv.Writer.for_people(',', line_ending: :lf)
@@ -167,7 +167,7 @@ fn pick_setup(tools: [Tool], step_mm: Length, rows: [Row], number: Size?) -> Lis
 
 fn parse_rows(text: Str) -> List<Row> {
   // The other columns are required, so only this one could be passed over for its spelling.
-  var reader = headings.reader(text, ["position_mm"]), rows = List<Row>()
+  var reader = spreadsheet.named_reader(text, ["position_mm"]), rows = List<Row>()
   while reader.next() {
     if reader.row.all(cell => cell.is_empty()) { continue }
     rows.push(reader.decode<Row>(csv.RecordOptions { unescape_formulas: true }))

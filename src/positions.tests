@@ -1,7 +1,8 @@
 import decimal
 import json
 import random
-import ./machine { Length, Name }
+import ./machine { Length }
+import ./names { Name }
 import ./orders { Carton }
 import ./plan
 

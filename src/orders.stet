@@ -39,7 +39,6 @@ const row_options = csv.RecordOptions {
 
 pub type Problem =
   | no_orders
-  | line_break(line: Size)
   | split_order(name: Text, line: Size)
   | wrong_sizes(line: Size)
   | bad_panel(line: Size)
@@ -50,9 +49,6 @@ Problem is Shown {
   fn text(self) -> LogLine {
     match self {
       :no_orders => "there are no orders"
-      :line_break(line) => {
-        "line {line}: a cell has a line break in it, perhaps after a stray quote or a ditto mark"
-      }
       :split_order(name, line) => "line {line}: the rows of order {name} aren't together"
       :wrong_sizes(line) => {
         "line {line}: a row needs either panels_mm, or all of length_mm, width_mm and height_mm"
@@ -65,35 +61,6 @@ Problem is Shown {
         "line {line}: the rows of order {order} must all name the same board, or all name none"
       }
     }
-  }
-}
-
-// Empties the lines of each row that shows nothing, so that a reader skips them but counts them. It
-// would otherwise stop at a blank row that has more or fewer cells than the header.
-fn clear_blank_rows(text: Str) -> Text {
-  var lines = text.split('\n').list(), reader = csv.reader(text, ',')
-
-  // A row that isn't valid CSV is left for `parse` to report, after any fault above it.
-  while reader.next() catch csv.ParseError(_) { false } {
-    if not reader.row.all(cell => as_seen(cell).is_empty()) { continue }
-    breaks = reader.row.sum(cell => cell.count("\n"))
-    for line in reader.line..=reader.line + breaks { lines[line - 1] = "" }
-  }
-
-  lines.join("\n")
-}
-
-// Returns the line of the first row that has a line break in a cell. Two stray quotes make such a
-// cell, out of all the rows between them.
-fn find_line_break(sheet: Str) -> Size? {
-  var reader = csv.reader(sheet, ',')
-  loop {
-    has_row = reader.next() catch csv.ParseError(e) {
-      return if e.line > reader.line { reader.line } else { none }
-    }
-
-    if not has_row { return none }
-    if reader.row.any(cell => cell.has('\n') or cell.has('\r')) { return reader.line }
   }
 }
 
@@ -123,31 +90,22 @@ fn Row.find_board(self, boards: Map<Text, Board>, line: Size) -> Board? {
 
 pub fn parse(text: Str, boards: [Board] = []) -> List<Order> {
   boards_by_name = Map.of(boards, board => (as_seen(board.name), board))
-  var sheet = clear_blank_rows(text)
-
-  // The rows above a line break are still read, so that a fault in one of them is reported first.
-  broken = find_line_break(sheet)
-  if broken is some(line) { sheet = sheet.lines()[..line - 1].join("\n") }
-
-  var reader = spreadsheet.named_reader(sheet, csv.column_names<Row>())
   var orders = List<Order>(), begun = Set<Text>()
-  while reader.next() {
-    row = reader.decode<Row>(row_options)
-    board = row.find_board(boards_by_name, reader.line)
+  spreadsheet.for_each_row<Row>(text, row_options, (row, line) => {
+    board = row.find_board(boards_by_name, line)
     name = as_seen(row.order)
     if orders.is_empty() or as_seen(orders[orders.size - 1].name) != name {
       // A sheet that was sorted by another column would otherwise run as parts of orders.
-      if begun.has(name) { fail Problem.split_order(row.order, reader.line) }
+      if begun.has(name) { fail Problem.split_order(row.order, line) }
       begun.add(name)
-      orders.push(Order { name: row.order, line: reader.line, board, rows: [] })
+      orders.push(Order { name: row.order, line, board, rows: [] })
     }
 
     edit order = orders[orders.size - 1]
-    if board != order.board { fail Problem.mixed_boards(order.name, reader.line) }
-    order.rows.push((row.strip(reader.line), row.across))
-  }
+    if board != order.board { fail Problem.mixed_boards(order.name, line) }
+    order.rows.push((row.strip(line), row.across))
+  })
 
-  if broken is some(line) { fail Problem.line_break(line) }
   if orders.is_empty() { fail Problem.no_orders }
   orders
 }

@@ -1,5 +1,6 @@
 import csv
 import random
+import ./spreadsheet { LineBreak }
 
 const header = "order,across,length_mm,width_mm,height_mm\n"
 
@@ -123,21 +124,21 @@ test "a row that isn't blank is never skipped" {
 }
 
 test "a line of commas inside a name isn't a blank row" {
-  expect parse("{header}\"A\r\n,,\r\nB\",1,2,2,2\n") fails Problem.line_break(2)
+  expect parse("{header}\"A\r\n,,\r\nB\",1,2,2,2\n") fails LineBreak { line: 2 }
 }
 
 test "a line break is refused in a known heading or column too, after any fault above it" {
-  expect parse("\n,,\norder,\"across\n\",panels_mm\nA,1,600\n") fails Problem.line_break(3)
-  expect parse("{header}\n\"A\n\",1,2,2,2\n") fails Problem.line_break(3)
-  expect parse("{header}A,1,2,2,\"2\n\"\n") fails Problem.line_break(2)
+  expect parse("\n,,\norder,\"across\n\",panels_mm\nA,1,600\n") fails LineBreak { line: 3 }
+  expect parse("{header}\n\"A\n\",1,2,2,2\n") fails LineBreak { line: 3 }
+  expect parse("{header}A,1,2,2,\"2\n\"\n") fails LineBreak { line: 2 }
   expect parse("{header}A,1,2,2,\n\"B\n\",1,2,2,2\n") fails Problem.wrong_sizes(2)
 }
 
 test "a row's line break is reported before its other faults, unless bad CSV comes first" {
   end = each("\n", "\r\n")
   above = "{header.trim()}{end}A,1,2,2,2{end}"
-  expect parse("{above}B,1,2,2,2,\"x{end}y\"") fails Problem.line_break(3)
-  expect parse("{above}\"B{end}C\"x,1,2,2,2") fails Problem.line_break(3)
+  expect parse("{above}B,1,2,2,2,\"x{end}y\"") fails LineBreak { line: 3 }
+  expect parse("{above}\"B{end}C\"x,1,2,2,2") fails LineBreak { line: 3 }
   expect parse("{above}\"B\"x,1,2,2,\"2{end}\"") fails csv.ParseError { line: 3, .. }
   expect parse("{above}B,1{end}\"C{end}\",1,2,2,2") fails csv.ParseError { line: 3, .. }
 }

@@ -165,6 +165,8 @@ fn pick_setup(tools: [Tool], step_mm: Length, rows: [Row], number: Size?) -> Lis
   positions
 }
 
+// Unlike the orders, this file may have a line break in a cell, since a name in the machine may. A
+// row is only skipped if it has all of the header's cells, and they're quite empty.
 fn parse_rows(text: Str) -> List<Row> {
   // The other columns are required, so only this one could be passed over for its spelling.
   var reader = spreadsheet.named_reader(text, ["position_mm"]), rows = List<Row>()

@@ -1,6 +1,6 @@
 import random
 import ./helpers {
-  all_arrangements, covers, crease, cut, jammed_machine, rail, small_machine, small_order,
+  Jams, all_arrangements, covers, crease, cut, no_jams, rail, small_machine, small_order,
 }
 
 fn first_impossible(tools: [Tool], marks: [Mark]) -> Mark? {
@@ -34,21 +34,21 @@ test "a machine with no wheels can't crease" {
 
 test "marks are refused only if no safe arrangement covers them" {
   var rng = random.new(1)
-  possible = count_possible(edit rng, has_jam: false)
+  possible = count_possible(edit rng, no_jams)
   expect 750 < possible < 2250  // Each answer is right in at least a quarter of the cases.
 }
 
 test "with jammed tools too, marks are refused only if the others can't cover them" {
   var rng = random.new(11)
-  possible = count_possible(edit rng, has_jam: true)
+  possible = count_possible(edit rng, :one_or_two)
   expect 300 < possible < 2250
 }
 
 // Compares the search with the model on 3,000 orders, and returns how many can be made.
-fn count_possible(edit rng: random.Rng, has_jam: Bool) -> Int {
+fn count_possible(edit rng: random.Rng, jams: Jams) -> Int {
   var possible = 0
   for _ in 0..150 {
-    tools = if has_jam { jammed_machine(edit rng) } else { small_machine(edit rng) }
+    tools = small_machine(edit rng, jams)
     arrangements = all_arrangements(tools)
     for _ in 0..20 {
       marks = small_order(edit rng)

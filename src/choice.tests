@@ -1,7 +1,7 @@
 import random
 import ./helpers {
   Run, ToolCount, all_arrangements, covers, crease, cut, distances, least_travel,
-  least_travel_by_choices, planted_run, rail, small_machine, small_order, small_run,
+  least_travel_by_choices, no_jams, planted_run, rail, small_machine, small_order, small_run,
 }
 
 // Also checks that the jobs are the orders' marks.
@@ -106,7 +106,7 @@ test "on 4 to 10 tools, six orders seldom get more than the least travel" {
 test "with a jam, four orders on up to five tools still get the least travel" {
   var rng = random.new(12)
   for _ in 0..150 {
-    run = small_run(edit rng, 4, has_jam: true)
+    run = small_run(edit rng, 4, jams: :one_or_two)
     least = least_travel(run)
     expect travel_when_pushed(run) == least and least_travel_by_choices(run) == least
   }
@@ -117,7 +117,7 @@ test "with one or two jams among 4 to 10 tools, six orders seldom get more than 
   set_time_limit(120s)
   var rng = random.new(13), missed = 0, worst_percent = 0
   for number in 0..140 {
-    run = planted_run(edit rng, 4 + number % 7, 6, jams: 1 + number % 2)
+    run = planted_run(edit rng, 4 + number % 7, 6, jams: :count(1 + number % 2))
     (travel, least) = (travel_when_pushed(run), least_travel_by_choices(run))
     expect travel >= least
     if travel > least {
@@ -258,7 +258,7 @@ test "when a few orders keep coming back, a long run with a jam gets the least t
   set_time_limit(120s)
   var rng = random.new(14)
   for number in 0..18 {
-    few = planted_run(edit rng, 6 + number % 2, 2 + number % 3, jams: 1)
+    few = planted_run(edit rng, 6 + number % 2, 2 + number % 3, jams: :count(1))
     run = Run { ..few, orders: List.filled_by(100, _ => few.orders[rng.below(few.orders.size)]) }
     expect travel_when_pushed(run) == least_travel_by_choices(run)
   }
@@ -271,7 +271,7 @@ fn in_turn(edit rng: random.Rng, pair: [List<Mark>]) -> List<List<Mark>> {
 test "on up to five tools, two orders in turn take no more than any positions that make both" {
   var rng = random.new(15), shared_count = 0
   for number in 0..150 {
-    pair = small_run(edit rng, 2, has_jam: number % 3 == 0)
+    pair = small_run(edit rng, 2, jams: if number % 3 == 0 { :one_or_two } else { no_jams })
     travel = travel_when_pushed(Run { ..pair, orders: in_turn(edit rng, pair.orders) })
     for positions in all_arrangements(pair.tools) {
       if not pair.orders.all(marks => covers(pair.tools, positions, marks)) { continue }
@@ -287,7 +287,7 @@ test "on up to five tools, two orders in turn take no more than any positions th
 test "on up to five tools, the nearest positions that make two orders are found, if there are any" {
   var rng = random.new(16), shared_count = 0
   for number in 0..300 {
-    pair = small_run(edit rng, 2, has_jam: number % 3 == 0)
+    pair = small_run(edit rng, 2, jams: if number % 3 == 0 { :one_or_two } else { no_jams })
     least = all_arrangements(pair.tools)
       .filter(positions => pair.orders.all(marks => covers(pair.tools, positions, marks)))
       .map(positions => distances(pair.start, positions).sum())
@@ -323,7 +323,7 @@ test "two orders in turn take no more than one that has all their lines" (
   count: ToolCount,
 ) {
   var rng = random.new(seed), pair = List.filled(2, List<Mark>())
-  once = planted_run(edit rng, count, 1, jams: rng.below(2))
+  once = planted_run(edit rng, count, 1, jams: :count(rng.below(2)))
   for mark in once.orders[0] {
     owner = rng.below(3)
     if owner != 1 { pair[0].push(mark) }

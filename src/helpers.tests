@@ -50,9 +50,27 @@ pub fn all_arrangements(tools: [Tool]) -> List<List<Step>> {
   arrangements
 }
 
+// How many times a tool is drawn to be jammed. The same one may be drawn twice.
+pub type Jams = count(Size) | one_or_two
+
+pub const no_jams = Jams.count(0)
+
+// Jams tools where they stand.
+fn jam_some(edit rng: random.Rng, edit tools: List<Tool>, positions: [Step], jams: Jams) {
+  count = match jams {
+    :count(times) => times
+    :one_or_two => 1 + rng.below(2)
+  }
+
+  for _ in 0..count {
+    at = rng.below(tools.size)
+    tools[at] = tools[at].jammed_at(positions[at])
+  }
+}
+
 // Returns a machine of up to three short rails and five tools, some with a narrow reach. Its tools
-// always fit.
-pub fn small_machine(edit rng: random.Rng) -> List<Tool> {
+// always fit, and a jammed one may stand anywhere.
+pub fn small_machine(edit rng: random.Rng, jams: Jams = no_jams) -> List<Tool> {
   loop {
     var tools = List<Tool>()
     for number in 0..1 + rng.below(3) {
@@ -65,25 +83,16 @@ pub fn small_machine(edit rng: random.Rng) -> List<Tool> {
       if rng.below(6) == 0 { tool.high = 9 - rng.below(6) }
     }
 
-    if tools.size <= 5 and not all_arrangements(tools).is_empty() { return tools }
-  }
-}
+    if tools.size > 5 { continue }
+    arrangements = all_arrangements(tools)
+    if arrangements.is_empty() { continue }
+    if jams != no_jams {
+      positions = arrangements[rng.below(arrangements.size)]
+      jam_some(edit rng, edit tools, positions, jams)
+    }
 
-// Jams tools where they stand, this many times. A tool may be drawn twice.
-fn jam_some(edit rng: random.Rng, edit tools: List<Tool>, positions: [Step], count: Size) {
-  for _ in 0..count {
-    at = rng.below(tools.size)
-    tools[at] = tools[at].jammed_at(positions[at])
+    return tools
   }
-}
-
-// Returns a small machine with one or two jammed tools, which may stand anywhere.
-pub fn jammed_machine(edit rng: random.Rng) -> List<Tool> {
-  var tools = small_machine(edit rng)
-  arrangements = all_arrangements(tools)
-  (positions, count) = (arrangements[rng.below(arrangements.size)], 1 + rng.below(2))
-  jam_some(edit rng, edit tools, positions, count)
-  tools
 }
 
 // Returns a few marks for a small machine, which may not be able to make them.
@@ -114,8 +123,8 @@ pub fn distances(before: [Step], after: [Step]) -> List<Int> {
 pub data Run { tools: List<Tool>, start: List<Step>, orders: List<List<Mark>> }
 
 // Returns a small machine, with some orders that it can make.
-pub fn small_run(edit rng: random.Rng, order_count: Size, has_jam: Bool = false) -> Run {
-  tools = if has_jam { jammed_machine(edit rng) } else { small_machine(edit rng) }
+pub fn small_run(edit rng: random.Rng, order_count: Size, jams: Jams = no_jams) -> Run {
+  tools = small_machine(edit rng, jams)
   arrangements = all_arrangements(tools)
   var orders = List<List<Mark>>()
   while orders.size < order_count {
@@ -155,12 +164,12 @@ fn spread(edit rng: random.Rng, count: Size, spacing: Int, high: Step) -> List<S
 
 // Returns a machine with this many tools, on up to four rails of 1,000 steps, with orders that it's
 // known to be able to make: each is read off a safe arrangement. Some tools can reach no farther
-// than they have to, and up to `jams` of them are jammed where they start.
+// than they have to, and a jammed one stands where it starts.
 pub fn planted_run(
   edit rng: random.Rng,
   tool_count: Size,
   order_count: Size,
-  jams: Size = 0,
+  jams: Jams = no_jams,
 ) -> Run {
   rail_count = 1 + rng.below(min(4, tool_count))
   is_mixed = rng.below(2) == 0

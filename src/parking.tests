@@ -79,7 +79,7 @@ fn setups_for(run: Run, effort: Size) -> List<Setup> {
 
 test "repeating any of a run's orders changes no setup" (seed: u32, count: ToolCount) {
   var rng = random.new(seed)
-  run = planted_run(edit rng, count, 4, jams: rng.below(2))
+  run = planted_run(edit rng, count, 4, jams: :count(rng.below(2)))
   numbers = [0, 1, 2, 3].flat_map(number => List.filled(1 + rng.below(3), number))
   effort = each(0, 20, 100_000)
   setups = setups_for(run, effort)
@@ -89,7 +89,7 @@ test "repeating any of a run's orders changes no setup" (seed: u32, count: ToolC
 
 test "a first order that the tools stand on costs nothing" (seed: u32, count: ToolCount) {
   var rng = random.new(seed)
-  planted = planted_run(edit rng, count, 3, jams: rng.below(2))
+  planted = planted_run(edit rng, count, 3, jams: :count(rng.below(2)))
   (order, effort) = (rng.below(3), each(0, 20, 100_000))
   start = setups_for(planted, 100_000)[order].positions
   run = Run { ..planted, start, orders: [planted.orders[order]] + planted.orders[rng.below(4)..] }
@@ -101,7 +101,7 @@ test "a first order that the tools stand on costs nothing" (seed: u32, count: To
 
 test "a jammed tool stays where it is, and raised" (seed: u32, count: ToolCount) {
   var rng = random.new(seed)
-  run = planted_run(edit rng, count, 5, jams: 3)
+  run = planted_run(edit rng, count, 5, jams: :count(3))
   for setup in park(run.tools, run.start, choice.jobs_for_run(run.tools, run.start, run.orders)) {
     expect model_is_safe(run.tools, setup.positions)
     for at, tool in run.tools {

@@ -148,7 +148,7 @@ test "orders that are known to be possible get their files" (seed: u32, count: T
 
 test "orders that are possible around jammed tools get their files" (seed: u32, count: ToolCount) {
   var rng = random.new(seed)
-  run = planted_run(edit rng, count, 3, jams: 3)
+  run = planted_run(edit rng, count, 3, jams: :count(3))
   expect write_and_check(run.tools, run.start, run.orders).size == 3
 }
 

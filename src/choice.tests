@@ -1,17 +1,17 @@
 import random
 import ./helpers {
-  Run, ToolCount, all_arrangements, covers, crease, cut, distances, least_travel,
+  Jams, Run, ToolCount, all_arrangements, covers, crease, cut, distances, least_travel,
   least_travel_by_choices, no_jams, planted_run, rail, small_machine, small_order, small_run,
 }
 
-// Also checks that the jobs are the orders' marks.
-fn travel_when_pushed(
+// Returns the run's jobs, once it has checked that working tools have room to make just its marks.
+fn checked_jobs(
   run: Run,
   effort: Size = usual_effort,
   allowance: Int = usual_allowance,
-) -> Int {
-  var positions = copy run.start, travel = 0
-  for order, jobs in jobs_for_run(run.tools, run.start, run.orders, effort, allowance) {
+) -> List<Jobs> {
+  all_jobs = jobs_for_run(run.tools, run.start, run.orders, effort, allowance)
+  for order, jobs in all_jobs {
     var made = List<Mark>()
     for at, job in jobs {
       expect job is none or not run.tools[at].is_jammed
@@ -19,12 +19,46 @@ fn travel_when_pushed(
     }
 
     expect made.sorted_by(mark => mark.step) == run.orders[order]
+    expect rails.find_room(run.tools, jobs) is not none
+  }
+
+  all_jobs
+}
+
+// Returns the travel of these jobs, if an idle tool only moves when it's pushed.
+fn travel_when_pushed(run: Run, all_jobs: [Jobs]) -> Int {
+  var positions = copy run.start, travel = 0
+  for jobs in all_jobs {
     next = (rails.find_room(run.tools, jobs) else panic("the jobs have room")).nearest(positions)
     travel += distances(positions, next).sum()
     positions = next
   }
 
   travel
+}
+
+fn chosen_travel(run: Run, effort: Size = usual_effort) -> Int {
+  travel_when_pushed(run, checked_jobs(run, effort))
+}
+
+// How many runs took more than the least travel, the worst one's excess, and both totals.
+data Comparison { missed: Int = 0, worst_percent: Int = 0, total: Int = 0, total_least: Int = 0 }
+
+fn compare_with_least(runs: [Run]) -> Comparison {
+  var found = Comparison {}
+  for run in runs {
+    (travel, least) = (chosen_travel(run), least_travel_by_choices(run))
+    expect travel >= least
+    if travel > least {
+      found.missed += 1
+      found.worst_percent = max(found.worst_percent, (100 * (travel - least)).ceil_div(least))
+    }
+
+    found.total += travel
+    found.total_least += least
+  }
+
+  found
 }
 
 test "the nearest tool takes a mark" {
@@ -71,62 +105,44 @@ test "an undecided order stays so, even if the tools stand on its lines" {
   ) fails Undecided { order: 0 }
 }
 
+fn expect_least_on_small_runs(seed: u32, jams: Jams) {
+  var rng = random.new(seed)
+  runs = List.filled_by(150, _ => small_run(edit rng, 4, jams))
+  expect compare_with_least(runs).missed == 0
+
+  // The quicker model agrees with the obvious one, so the larger tests can rely on it.
+  expect runs.all(run => least_travel_by_choices(run) == least_travel(run))
+}
+
 test "on up to five tools with ten places each, four orders get the least travel" {
-  var rng = random.new(2)
-  for _ in 0..150 {
-    run = small_run(edit rng, 4)
-    least = least_travel(run)
-    expect travel_when_pushed(run) == least
-    expect least_travel_by_choices(run) == least  // So the next test can rely on this model.
-  }
+  expect_least_on_small_runs(2, no_jams)
+}
+
+test "with a jam, four orders on up to five tools still get the least travel" {
+  expect_least_on_small_runs(12, :one_or_two)
 }
 
 // The search keeps only its best few plans, so on longer rails it can miss the least travel even
 // with four tools. The limits are what it does today, so lower them if it improves.
 test "on 4 to 10 tools, six orders seldom get more than the least travel" {
   set_time_limit(120s)
-  var rng = random.new(6), missed = 0, total = 0, total_least = 0, worst_percent = 0
-  for number in 0..210 {
-    run = planted_run(edit rng, 4 + number % 7, 6)
-    (travel, least) = (travel_when_pushed(run), least_travel_by_choices(run))
-    expect travel >= least
-    if travel > least {
-      missed += 1
-      worst_percent = max(worst_percent, (100 * (travel - least)).ceil_div(least))
-    }
-
-    total += travel
-    total_least += least
-  }
-
-  expect missed <= 7 and worst_percent <= 7
-  expect total_least == 668_960 and total <= 669_578
-}
-
-test "with a jam, four orders on up to five tools still get the least travel" {
-  var rng = random.new(12)
-  for _ in 0..150 {
-    run = small_run(edit rng, 4, jams: :one_or_two)
-    least = least_travel(run)
-    expect travel_when_pushed(run) == least and least_travel_by_choices(run) == least
-  }
+  var rng = random.new(6)
+  runs = List.filled_by(210, number => planted_run(edit rng, 4 + number % 7, 6))
+  found = compare_with_least(runs)
+  expect found.missed <= 7 and found.worst_percent <= 7
+  expect found.total_least == 668_960 and found.total <= 669_578
 }
 
 // Here too, the limits are what the search does today.
 test "with one or two jams among 4 to 10 tools, six orders seldom get more than the least" {
   set_time_limit(120s)
-  var rng = random.new(13), missed = 0, worst_percent = 0
-  for number in 0..140 {
-    run = planted_run(edit rng, 4 + number % 7, 6, jams: :count(1 + number % 2))
-    (travel, least) = (travel_when_pushed(run), least_travel_by_choices(run))
-    expect travel >= least
-    if travel > least {
-      missed += 1
-      worst_percent = max(worst_percent, (100 * (travel - least)).ceil_div(least))
-    }
-  }
+  var rng = random.new(13)
+  runs = List.filled_by(140, number => {
+    planted_run(edit rng, 4 + number % 7, 6, jams: :count(1 + number % 2))
+  })
 
-  expect missed <= 1 and worst_percent <= 4
+  found = compare_with_least(runs)
+  expect found.missed <= 1 and found.worst_percent <= 4
 }
 
 // The two lone wheels stand on the first marks, so the cheap drafts all use them there. But the
@@ -143,7 +159,7 @@ test "running out of effort can cost travel, but never an order" {
   var rng = random.new(5), worse = 0
   for _ in 0..150 {
     run = small_run(edit rng, 4)
-    if travel_when_pushed(run, effort: rng.below(4)) > travel_when_pushed(run) { worse += 1 }
+    if chosen_travel(run, effort: rng.below(4)) > chosen_travel(run) { worse += 1 }
   }
 
   expect worse > 0
@@ -152,7 +168,7 @@ test "running out of effort can cost travel, but never an order" {
 test "a large machine's orders get their tools, with any effort" (seed: u32, count: ToolCount) {
   var rng = random.new(seed)
   run = planted_run(edit rng, count, 3)
-  _ = travel_when_pushed(run, effort: rng.below(50))
+  _ = checked_jobs(run, effort: rng.below(50))
 }
 
 // The work that it takes to decide an order, over all of the banks.
@@ -167,7 +183,7 @@ fn work_to_decide(tools: [Tool], marks: [Mark]) -> Int {
 type Answer = made | impossible | undecided
 
 fn answer(run: Run, allowance: Int) -> Answer {
-  _ = travel_when_pushed(run, allowance: allowance) catch e {
+  _ = checked_jobs(run, allowance: allowance) catch e {
     return match e {
       Impossible(_) => :impossible
       Undecided(_) => :undecided
@@ -227,8 +243,8 @@ fn two_cuts(edit rng: random.Rng, spacing: Int) -> List<Mark> {
 // Fetching a spare tool can take dozens of orders to pay off, which short runs never show.
 test "when a few orders keep coming back, a long run gets nearly the least travel" {
   set_time_limit(120s)
-  var rng = random.new(8), total = 0, total_least = 0, worst_percent = 0
-  for number in 0..18 {
+  var rng = random.new(8)
+  runs = List.filled_by(18, number => {
     spacing = 5 + rng.below(20)
     tools = if number % 2 == 0 {
       rail(0, "KKKKKKK", spacing, 1000)
@@ -237,31 +253,27 @@ test "when a few orders keep coming back, a long run gets nearly the least trave
     }
 
     few = List.filled_by(2 + number % 3, _ => two_cuts(edit rng, spacing))
-    run = Run {
+    Run {
       tools,
       start: (rails.room_when_idle(tools) else panic("the tools fit")).leftmost,
       orders: List.filled_by(100, _ => few[rng.below(few.size)]),
     }
+  })
 
-    (travel, least) = (travel_when_pushed(run), least_travel_by_choices(run))
-    expect travel >= least
-    worst_percent = max(worst_percent, (100 * (travel - least)).ceil_div(least))
-    total += travel
-    total_least += least
-  }
-
-  expect worst_percent <= 1
-  expect total_least == 47_489 and total <= 47_503
+  found = compare_with_least(runs)
+  expect found.worst_percent <= 1
+  expect found.total_least == 47_489 and found.total <= 47_503
 }
 
 test "when a few orders keep coming back, a long run with a jam gets the least travel" {
   set_time_limit(120s)
   var rng = random.new(14)
-  for number in 0..18 {
+  runs = List.filled_by(18, number => {
     few = planted_run(edit rng, 6 + number % 2, 2 + number % 3, jams: :count(1))
-    run = Run { ..few, orders: List.filled_by(100, _ => few.orders[rng.below(few.orders.size)]) }
-    expect travel_when_pushed(run) == least_travel_by_choices(run)
-  }
+    Run { ..few, orders: List.filled_by(100, _ => few.orders[rng.below(few.orders.size)]) }
+  })
+
+  expect compare_with_least(runs).missed == 0
 }
 
 fn in_turn(edit rng: random.Rng, pair: [List<Mark>]) -> List<List<Mark>> {
@@ -272,7 +284,7 @@ test "on up to five tools, two orders in turn take no more than any positions th
   var rng = random.new(15), shared_count = 0
   for number in 0..150 {
     pair = small_run(edit rng, 2, jams: if number % 3 == 0 { :one_or_two } else { no_jams })
-    travel = travel_when_pushed(Run { ..pair, orders: in_turn(edit rng, pair.orders) })
+    travel = chosen_travel(Run { ..pair, orders: in_turn(edit rng, pair.orders) })
     for positions in all_arrangements(pair.tools) {
       if not pair.orders.all(marks => covers(pair.tools, positions, marks)) { continue }
       expect travel <= distances(pair.start, positions).sum()
@@ -331,5 +343,5 @@ test "two orders in turn take no more than one that has all their lines" (
   }
 
   (repeated, effort) = (Run { ..once, orders: in_turn(edit rng, pair) }, each(0, usual_effort))
-  expect travel_when_pushed(repeated, effort) <= travel_when_pushed(once, effort)
+  expect chosen_travel(repeated, effort) <= chosen_travel(once, effort)
 }

@@ -27,27 +27,38 @@ test "only the working tools are lowered" {
   expect setups[0].lowered == [false, true, false]
 }
 
+// A run's travel with and without parking, and how many of its changeovers parking shortens.
+data Comparison { travel: Int = 0, travel_if_pushed: Int = 0, shortened: Int = 0 }
+
+// Each parked setup has to be safe, and its changeover no longer than if tools were only pushed.
+fn compare_with_pushing(run: Run) -> Comparison {
+  jobs = choice.jobs_for_run(run.tools, run.start, run.orders)
+  var positions = copy run.start, if_pushed = copy run.start, found = Comparison {}
+  for order, setup in park(run.tools, run.start, jobs) {
+    expect model_is_safe(run.tools, setup.positions)
+    next_if_pushed = pushed(run.tools, if_pushed, jobs[order])
+    moves = distances(positions, setup.positions)
+    moves_if_pushed = distances(if_pushed, next_if_pushed)
+    (longest, longest_if_pushed) = (moves.max() else 0, moves_if_pushed.max() else 0)
+    expect longest <= longest_if_pushed
+    if longest < longest_if_pushed { found.shortened += 1 }
+
+    found.travel += moves.sum()
+    found.travel_if_pushed += moves_if_pushed.sum()
+    positions = setup.positions
+    if_pushed = next_if_pushed
+  }
+
+  found
+}
+
 test "parking adds no travel, and makes no changeover longer" {
   var rng = random.new(3), shortened = 0
   for _ in 0..150 {
     run = small_run(edit rng, 6)
-    jobs = choice.jobs_for_run(run.tools, run.start, run.orders)
-    var positions = copy run.start, if_pushed = copy run.start, travel = 0
-    for order, setup in park(run.tools, run.start, jobs) {
-      expect model_is_safe(run.tools, setup.positions)
-      next_if_pushed = pushed(run.tools, if_pushed, jobs[order])
-      moves = distances(positions, setup.positions)
-      longest = moves.max() else 0
-      longest_if_pushed = distances(if_pushed, next_if_pushed).max() else 0
-      expect longest <= longest_if_pushed
-      if longest < longest_if_pushed { shortened += 1 }
-
-      travel += moves.sum()
-      positions = setup.positions
-      if_pushed = next_if_pushed
-    }
-
-    expect travel == least_travel(run)
+    found = compare_with_pushing(run)
+    expect found.travel == least_travel(run)
+    shortened += found.shortened
   }
 
   expect shortened > 0
@@ -55,21 +66,8 @@ test "parking adds no travel, and makes no changeover longer" {
 
 test "on a large machine too, parking costs nothing" (seed: u32, count: ToolCount) {
   var rng = random.new(seed)
-  run = planted_run(edit rng, count, 5)
-  jobs = choice.jobs_for_run(run.tools, run.start, run.orders)
-  var positions = copy run.start, if_pushed = copy run.start, extra_travel = 0
-  for order, setup in park(run.tools, run.start, jobs) {
-    next_if_pushed = pushed(run.tools, if_pushed, jobs[order])
-    moves = distances(positions, setup.positions)
-    moves_if_pushed = distances(if_pushed, next_if_pushed)
-    expect (moves.max() else 0) <= (moves_if_pushed.max() else 0)
-
-    extra_travel += moves.sum() - moves_if_pushed.sum()
-    positions = setup.positions
-    if_pushed = next_if_pushed
-  }
-
-  expect extra_travel == 0
+  found = compare_with_pushing(planted_run(edit rng, count, 5))
+  expect found.travel == found.travel_if_pushed
 }
 
 // Little effort does to a roomy order what the usual effort does to a crowded one.

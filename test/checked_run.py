@@ -1,55 +1,33 @@
 """Runs the built program for the scripts beside this one, and checks all that it writes.
 
 The files are checked here from legacy/slit.h's description alone, in exact fractions, and one move
-at a time. A row of an order is its strips across, and then a carton's width and height or a list
-of panels.
+at a time.
 """
 import csv
-import json
-import os
 import struct
 import subprocess
 import zlib
 from fractions import Fraction
 from pathlib import Path
 
-CENTER = 1400
-RAIL_END = 2800
-BOARDS = {"B": ("1.5", "6"), "C": ("2.13", "8.000001"), "c": ("0", "0.3")}
+from inputs import CENTER, RAIL_END, Machine, tool_name, write_inputs
 
 
-class Machine:
-    def __init__(self, step, spacing, patterns, boards=()):
-        """`spacing` is that of every rail, or a list that has one for each."""
-        spacings = spacing if isinstance(spacing, list) else [spacing] * len(patterns)
-        self.step, self.spacings = Fraction(step), [Fraction(each) for each in spacings]
-        self.tools = [(rail, kind) for rail, pattern in enumerate(patterns) for kind in pattern]
-        gaps = [-(-each // self.step) for each in self.spacings]
-        self.positions = [
-            at * gap for pattern, gap in zip(patterns, gaps) for at in range(len(pattern))
-        ]
+class CheckedMachine(Machine):
+    """A machine that starts at home, and follows the files that it's given from run to run."""
+
+    def __init__(self, step, rails, boards=None):
+        super().__init__(step, rails, boards)
+        self.spacings = [Fraction(spacing) for _, spacing in rails]
+        self.tools, self.names, self.positions = [], [], []
+        for rail, (pattern, _) in enumerate(rails):
+            gap = -(-self.spacings[rail] // self.step)
+            for at, kind in enumerate(pattern):
+                self.tools.append((rail, kind))
+                self.names.append(tool_name(kind, rail, at))
+                self.positions.append(at * gap)
         self.lowered = 0
         self.jammed = set()
-        rails = [
-            {
-                "name": f"rail{rail}", "from_mm": 0, "to_mm": RAIL_END,
-                "spacing_mm": float(spacings[rail]),
-                "tools": [
-                    {"name": f"{kind}{rail}-{at}", "kind": "knife" if kind == "K" else "wheel"}
-                    for at, kind in enumerate(pattern)
-                ],
-            }
-            for rail, pattern in enumerate(patterns)
-        ]
-        self.names = [tool["name"] for rail in rails for tool in rail["tools"]]
-        ribbon = {"from_mm": CENTER - 1250, "to_mm": CENTER + 1250}
-        description = {"step_mm": float(step), "ribbon": ribbon, "rails": rails}
-        if boards:
-            description["boards"] = [
-                {"name": name, "flap_mm": float(flap), "height_mm": float(height)}
-                for name, (flap, height) in boards.items()
-            ]
-        Path("machine.json").write_text(json.dumps(description))
 
     def move(self, tool, distance):
         assert self.names[tool] not in self.jammed
@@ -94,17 +72,17 @@ class Machine:
             assert Fraction(row["position_mm"]) == self.positions[at] * self.step
 
 
-def wanted_panels(sizes, board):
+def wanted_panels(sizes, allowances):
     if len(sizes) == 1:
         return [Fraction(panel) for panel in sizes[0]]
 
     width, height = map(Fraction, sizes)
-    on_flap, on_height = map(Fraction, BOARDS[board] if board else (0, 0))
+    on_flap, on_height = map(Fraction, allowances)
     return [width / 2 + on_flap, height + on_height, width / 2 + on_flap]
 
 
-def wanted_marks(order, board):
-    strips = [wanted_panels(sizes, board) for across, *sizes in order for _ in range(across)]
+def wanted_marks(order, allowances):
+    strips = [wanted_panels(sizes, allowances) for across, *sizes in order for _ in range(across)]
     place = CENTER - sum(map(sum, strips)) / 2
     marks = [(place, "K")]
     for panels in strips:
@@ -125,21 +103,10 @@ def check_strips(rows, working, setup, order, board):
         assert panels == [after - before for before, after in zip(lines, lines[1:])]
 
 
-def cells(sizes):
-    return f",,,{'+'.join(sizes[0])}" if len(sizes) == 1 else f"900,{sizes[0]},{sizes[1]},"
-
-
 def check_run(machine, orders, folder, *options, boards=None, jammed=()):
     """Returns the run's total travel, in millimeters. `boards` has each order's board."""
     boards = boards or [""] * len(orders)
-    rows = [
-        f"order{number},{across},{cells(sizes)},{boards[number]}\n"
-        for number, order in enumerate(orders) for across, *sizes in order
-    ]
-    header = "order,across,length_mm,width_mm,height_mm,panels_mm,board\n"
-    Path("orders.csv").write_text(header + "".join(rows))
-    command = [os.environ["PROGRAM"], "machine.json", "orders.csv", "--out", folder, *options]
-    command += [f"--jammed={name}" for name in jammed]
+    command = write_inputs(machine, orders, folder, boards, jammed) + list(options)
     machine.jammed = set(jammed)
     printed = subprocess.check_output(command, text=True, timeout=120).splitlines()
 
@@ -156,7 +123,7 @@ def check_run(machine, orders, folder, *options, boards=None, jammed=()):
         distances, working = machine.load(file.read_bytes())
         machine.check_listed(listed, number + 1, f"order{number}")
         check_strips(strips, working, number + 1, f"order{number}", boards[number])
-        wanted = wanted_marks(order, boards[number])
+        wanted = wanted_marks(order, machine.boards[boards[number]] if boards[number] else (0, 0))
         assert [kind for _, kind in working] == [kind for _, kind in wanted]
         for (place, _), (exact, _) in zip(working, wanted):
             assert abs(place - exact) <= machine.step / 2

@@ -3,55 +3,26 @@
 
 The time is the processor's, so a busy machine matters little.
 """
-import json
-import os
 import random
 import resource
 import shutil
 import subprocess
 from pathlib import Path
 
+from inputs import MIXED_RAIL, Machine, write_inputs
+
 MAX_SECONDS = 10
 MAX_BYTES = 2_000_000_000
 UNDECIDED = (
-    "slitter: orders.csv: line {}: order hard is undecided: the search reached its limit before it"
-    " could tell whether the order fits, so try fewer or wider strips\n"
+    "slitter: orders.csv: {} is undecided: the search reached its limit before it could tell"
+    " whether the order fits, so try fewer or wider strips\n"
 )
 
 
-def cells(sizes):
-    return f",,,{sizes[0]}" if len(sizes) == 1 else f"900,{sizes[0]},{sizes[1]},"
-
-
 def answer(rails, rows, seconds=MAX_SECONDS, earlier=(), jammed=()):
-    """Returns the exit code for one order, and its travel if it's made.
-
-    A rail is its pattern and its spacing, and a row is its strips, and then their width and height
-    or their panels. `earlier` is lines of CSV for the orders that come before it.
-    """
-    Path("machine.json").write_text(json.dumps({
-        "step_mm": 0.1,
-        "ribbon": {"from_mm": 150, "to_mm": 2650},
-        "rails": [
-            {
-                "name": f"rail{rail}", "from_mm": 0, "to_mm": 2800, "spacing_mm": spacing,
-                "tools": [
-                    {"name": f"{kind}{rail}-{at}", "kind": "knife" if kind == "K" else "wheel"}
-                    for at, kind in enumerate(pattern)
-                ],
-            }
-            for rail, (pattern, spacing) in enumerate(rails)
-        ],
-    }))
-    Path("orders.csv").write_text(
-        "order,across,length_mm,width_mm,height_mm,panels_mm\n"
-        + "".join(f"{line},\n" for line in earlier)
-        + "".join(f"hard,{across},{cells(sizes)}\n" for across, *sizes in rows)
-    )
-
+    """Returns the exit code for one order after any `earlier` ones, and the travel if it's made."""
     done = subprocess.run(
-        [os.environ["PROGRAM"], "machine.json", "orders.csv", "--out", "run"]
-        + [f"--jammed={name}" for name in jammed],
+        write_inputs(Machine("0.1", rails), [*earlier, rows], "run", jammed=jammed),
         capture_output=True, text=True,
         preexec_fn=lambda: resource.setrlimit(resource.RLIMIT_CPU, (seconds, seconds)),
     )
@@ -63,11 +34,11 @@ def answer(rails, rows, seconds=MAX_SECONDS, earlier=(), jammed=()):
         return 0, done.stdout.split()[-1]
 
     assert done.stdout == "" and not Path("run").exists()
-    line = 2 + len(earlier)
+    named = f"line {2 + sum(map(len, earlier))}: order order{len(earlier)}"
     if done.returncode == 5:
-        assert done.stderr == UNDECIDED.format(line), done.stderr
+        assert done.stderr == UNDECIDED.format(named), done.stderr
     else:
-        assert f"line {line}: order hard" in done.stderr and "undecided" not in done.stderr
+        assert named in done.stderr and "undecided" not in done.stderr
     return done.returncode, None
 
 
@@ -85,16 +56,14 @@ def crowded_case():
     return rails, [(min(random.randint(count, 4 * count), 2500 // (width + height)), width, height)]
 
 
-OWNERS_RAIL = ("KWW" * 4 + "K", 110)
-
 # Neither has more lines than rails within the spacing. A better search might settle them.
-assert answer([OWNERS_RAIL] * 6, [(2, 30, 25)], earlier=["wine,3,330,250,340"]) == (5, None)
-assert answer([OWNERS_RAIL] * 8, [(30, 40, 40)]) == (5, None)
+assert answer([MIXED_RAIL] * 6, [(2, 30, 25)], earlier=[[(3, 250, 340)]]) == (5, None)
+assert answer([MIXED_RAIL] * 8, [(30, 40, 40)]) == (5, None)
 
 # The same limit holds for plain sheets, and for one strip with many creases.
 spacings = (70, 85, 100, 115, 130, 145)
-assert answer([("K" * 16, spacing) for spacing in spacings], [(94, "18.2")]) == (5, None)
-wrap = "+".join(["18.2"] * 84)
+assert answer([("K" * 16, spacing) for spacing in spacings], [(94, ["18.2"])]) == (5, None)
+wrap = ["18.2"] * 84
 assert answer([("K" + "W" * 14 + "K", spacing) for spacing in spacings], [(1, wrap)]) == (5, None)
 
 random.seed(1)
@@ -102,23 +71,23 @@ codes = [answer(*crowded_case())[0] for _ in range(6)]
 assert codes == [5, 5, 0, 0, 5, 1], codes
 
 # Jammed tools get the same limit, and a shortage of working ones is found without a search.
-assert answer([OWNERS_RAIL] * 8, [(30, 40, 40)], jammed=["K0-0", "W1-1"]) == (5, None)
+assert answer([MIXED_RAIL] * 8, [(30, 40, 40)], jammed=["K0-0", "W1-1"]) == (5, None)
 knives = [f"K{rail}-{at}" for rail in range(5) for at in (0, 3)]
-assert answer([OWNERS_RAIL] * 8, [(30, 40, 40)], jammed=knives, seconds=1) == (1, None)
+assert answer([MIXED_RAIL] * 8, [(30, 40, 40)], jammed=knives, seconds=1) == (1, None)
 
 # The limit holds on larger machines too, where each state of the search is larger or slower.
-assert answer([OWNERS_RAIL] * 40, [(40, 5.6, 3.3)], seconds=60) == (5, None)
+assert answer([MIXED_RAIL] * 40, [(40, 5.6, 3.3)], seconds=60) == (5, None)
 assert answer([("KWW" * 100 + "K", 8)] * 6, [(2, 2, 2)], seconds=60) == (5, None)
 
 # A way to make this one is found, and then the allowance runs out in looking for cheaper ones.
-assert answer([OWNERS_RAIL] * 300, [(100, 0.8, 0.35)], seconds=60)[0] == 0
+assert answer([MIXED_RAIL] * 300, [(100, 0.8, 0.35)], seconds=60)[0] == 0
 
 # Whether one set of positions makes both of these is undecided, which mustn't stop the run. That
 # search is cut short if there are just the two orders.
-pads, cups = "pads,5,900,110,110", "cups,3,900,230,60"
+pads, cups = [(5, 110, 110)], [(3, 230, 60)]
 wide = [("KWW" * 5 + "K", 110)] * 8
-assert answer(wide, [(5, 110, 110)], earlier=[pads, cups])[0] == 0
-assert answer(wide, [(3, 230, 60)], earlier=[pads], seconds=1) == (0, "6345.0")
+assert answer(wide, pads, earlier=[pads, cups])[0] == 0
+assert answer(wide, cups, earlier=[pads], seconds=1) == (0, "6345.0")
 
 # These took up to two seconds before there was a limit, so it has to leave them alone.
 apart = [("K" * 16, 75), ("W" * 16, 75), ("W" * 16, 75)] * 2

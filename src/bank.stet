@@ -207,14 +207,14 @@ pub type Search {
   max_known: Int? = none,
 }
 
-pub fn Search.new(marks: [Mark], allowance: Int) -> Search {
-  Search { marks, known: Map(), work_left: allowance }
+pub fn Search.new(marks: [Mark], budget: Int) -> Search {
+  Search { marks, known: Map(), work_left: budget }
 }
 
 pub fn Search.is_out_of_work(self) -> Bool { @work_left < 0 }
 
 // The work that's been spent on the states in memory, and that still could be. This never grows, so
-// the allowance limits those states.
+// the budget limits those states.
 spec fn Search.footprint(self) -> Int {
   work_per_state * @known.size + max(@work_left + work_per_state, 0)
 }

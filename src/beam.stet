@@ -106,7 +106,7 @@ fn extensions(
 
 // Returns the best ways to follow these plans with one order, best first. A draft is kept only if
 // it can be finished, so narrowing the search never loses an order that's possible. Once the
-// order's allowance is used up, just one draft is carried to the end.
+// order's budget is used up, just one draft is carried to the end.
 fn draft_order(
   bank: Bank,
   beam: Beam,

@@ -13,7 +13,7 @@ import ./turns
 // The work that a search may do to find a way to make one order, or to rule it out. It has to cover
 // any order that takes 2 seconds, and keep eight rails of 16 tools within 10 seconds and 2 GB.
 // test/hard_orders.py holds it to both.
-const usual_allowance = 1_600_000_000
+const usual_budget = 1_600_000_000
 
 // How many states are explored to find cheaper ways to make an order, once one way is known. Only a
 // crowded order on many rails comes near this.
@@ -24,7 +24,7 @@ pub type Jobs = List<Step?>
 
 pub data Impossible { order: Size, mark: Mark }
 
-// The order's allowance ran out before it was found to be possible or impossible.
+// The order's budget ran out before it was found to be possible or impossible.
 pub data Undecided { order: Size }
 
 // No safe positions put the tools over this order's marks.
@@ -37,7 +37,7 @@ pub spec fn is_impossible(tools: [Tool], orders: [List<Mark>], order: Size) -> B
 // The work that one bank took to find a way to make an order, and then to look for cheaper ways.
 data Work { deciding: Int, improving: Int }
 
-// Decides each order within its allowance, and returns the beams' best route through all but the
+// Decides each order within its budget, and returns the beams' best route through all but the
 // first `skipped` of them, along with the work that each took.
 fn route_order_by_order(
   bank: Bank,
@@ -45,35 +45,35 @@ fn route_order_by_order(
   orders: [List<Mark>],
   skipped: Size,
   effort: Size,
-  allowances: [Int],
+  budgets: [Int],
 ) -> (Route, List<Work>) {
   claim if fails Impossible(e) { is_impossible(bank.tools, orders, e.order) }
 
   var plans = Plans(start), work = List<Work>()
   shares = orders.map(marks => bank.share_of(marks))
   for order, marks in shares {
-    var search = Search(marks, allowances[order])
+    var search = Search(marks, budgets[order])
     impossible = search.find_impossible(bank) catch OutOfWork(_) { fail Undecided { order } }
     if impossible is some(mark) { fail Impossible { order, mark } }
 
     left = search.work_left
     if order >= skipped { plans.extend(bank, edit search, shares[order..], effort) }
-    work.push(Work { deciding: allowances[order] - left, improving: left - search.work_left })
+    work.push(Work { deciding: budgets[order] - left, improving: left - search.work_left })
   }
 
   (plans.cheapest(), work)
 }
 
 // Returns one bank's tool for each of its marks in each order. The work of deciding an order is
-// taken from its allowance, which leaves the rest for the next bank. Looking for cheaper ways isn't
+// taken from its budget, which leaves the rest for the next bank. Looking for cheaper ways isn't
 // taken from it, so that whether an order is decided doesn't depend on the orders around it.
 fn tools_in_bank(
   bank: Bank,
   start: [Step],
   orders: [List<Mark>],
   effort: Size,
-  allowance: Int,
-  edit allowances: List<Int>,
+  budget: Int,
+  edit budgets: List<Int>,
 ) -> List<List<Size>> {
   claim if fails Impossible(e) { is_impossible(bank.tools, orders, e.order) }
 
@@ -81,11 +81,11 @@ fn tools_in_bank(
   kept = orders.first_items(1)
     .filter_map(marks => standing.tools_on(bank.tools, start, bank.share_of(marks)))
 
-  (route, work) = route_order_by_order(bank, start, orders, kept.size, effort, allowances)
-  for order, spent in work { allowances[order] -= spent.deciding }
+  (route, work) = route_order_by_order(bank, start, orders, kept.size, effort, budgets)
+  for order, spent in work { budgets[order] -= spent.deciding }
 
   work_so_far = work.sum(spent => spent.deciding + spent.improving)
-  limit = turns.allowance_for(orders.size, work_so_far, allowance)
+  limit = turns.budget_for(orders.size, work_so_far, budget)
   once = turns.go_once(bank, start, orders, effort, limit)
   if once is some(shared) and shared.travel < route.travel {
     kept + orders[kept.size..].map(marks => bank.share_of(marks).map(mark => shared.tool_on[mark]))
@@ -100,15 +100,15 @@ fn jobs_without_repeats(
   start: [Step],
   orders: [List<Mark>],
   effort: Size,
-  allowance: Int,
+  budget: Int,
 ) -> List<Jobs> {
   proved require has_one_spacing_per_rail(tools)
   claim if fails Impossible(e) { is_impossible(tools, orders, e.order) }
 
   var jobs = List.filled<Jobs>(orders.size, List.filled(tools.size, none))
-  var allowances = List.filled(orders.size, allowance)
+  var budgets = List.filled(orders.size, budget)
   for each_bank in bank.split(tools) {
-    chosen = tools_in_bank(each_bank, start, orders, effort, allowance, edit allowances)
+    chosen = tools_in_bank(each_bank, start, orders, effort, budget, edit budgets)
     for order, marks in orders {
       for at, mark in each_bank.share_of(marks) { jobs[order][chosen[order][at]] = mark.step }
     }
@@ -123,7 +123,7 @@ pub fn jobs_for_run(
   start: [Step],
   orders: [List<Mark>],
   effort: Size = usual_effort,
-  allowance: Int = usual_allowance,
+  budget: Int = usual_budget,
 ) -> List<Jobs> {
   proved require has_one_spacing_per_rail(tools)
   claim terminates
@@ -138,7 +138,7 @@ pub fn jobs_for_run(
 
   changes = List.filled_by(orders.size, at => at).filter(at => not is_repeat(orders, at))
   differing = changes.map(at => orders[at])
-  planned = jobs_without_repeats(tools, start, differing, effort, allowance) catch e {
+  planned = jobs_without_repeats(tools, start, differing, effort, budget) catch e {
     match e {
       Impossible(found) => fail Impossible { ..found, order: changes[found.order] }
       Undecided(found) => fail Undecided { order: changes[found.order] }

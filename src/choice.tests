@@ -5,12 +5,8 @@ import ./helpers {
 }
 
 // Returns the run's jobs, once it has checked that working tools have room to make just its marks.
-fn checked_jobs(
-  run: Run,
-  effort: Size = usual_effort,
-  allowance: Int = usual_allowance,
-) -> List<Jobs> {
-  all_jobs = jobs_for_run(run.tools, run.start, run.orders, effort, allowance)
+fn checked_jobs(run: Run, effort: Size = usual_effort, budget: Int = usual_budget) -> List<Jobs> {
+  all_jobs = jobs_for_run(run.tools, run.start, run.orders, effort, budget)
   for order, jobs in all_jobs {
     var made = List<Mark>()
     for at, job in jobs {
@@ -87,13 +83,10 @@ test "an order is named by its place in the run, counting those that repeat" {
     ..,
   }
 
-  allowance = work_to_decide(tools, easy)
-  expect jobs_for_run(
-    tools,
-    start,
-    [easy, easy, hard, hard],
-    allowance: allowance,
-  ) fails Undecided { order: 2 }
+  budget = work_to_decide(tools, easy)
+  expect jobs_for_run(tools, start, [easy, easy, hard, hard], budget: budget) fails Undecided {
+    order: 2,
+  }
 }
 
 test "an undecided order stays so, even if the tools stand on its lines" {
@@ -101,7 +94,7 @@ test "an undecided order stays so, even if the tools stand on its lines" {
     rail(0, "KW", 10, 100),
     [5, 50],
     [[cut(5), crease(50)]],
-    allowance: 0,
+    budget: 0,
   ) fails Undecided { order: 0 }
 }
 
@@ -174,16 +167,16 @@ test "a large machine's orders get their tools, with any effort" (seed: u32, cou
 // The work that it takes to decide an order, over all of the banks.
 fn work_to_decide(tools: [Tool], marks: [Mark]) -> Int {
   bank.split(tools).sum(each_bank => {
-    var search = Search(each_bank.share_of(marks), usual_allowance)
+    var search = Search(each_bank.share_of(marks), usual_budget)
     _ = search.find_impossible(each_bank) catch _ { panic("a test's orders are easy") }
-    usual_allowance - search.work_left
+    usual_budget - search.work_left
   })
 }
 
 type Answer = made | impossible | undecided
 
-fn answer(run: Run, allowance: Int) -> Answer {
-  _ = checked_jobs(run, allowance: allowance) catch e {
+fn answer(run: Run, budget: Int) -> Answer {
+  _ = checked_jobs(run, budget: budget) catch e {
     return match e {
       Impossible(_) => :impossible
       Undecided(_) => :undecided
@@ -193,7 +186,7 @@ fn answer(run: Run, allowance: Int) -> Answer {
   :made
 }
 
-test "with any allowance an order is undecided or gets the true answer, and more never hurts" {
+test "with any budget an order is undecided or gets the true answer, and more never hurts" {
   var rng = random.new(10), given_up = 0
   for _ in 0..150 {
     tools = small_machine(edit rng)
@@ -204,7 +197,7 @@ test "with any allowance an order is undecided or gets the true answer, and more
 
     run = Run { tools, start: arrangements[0], orders: [marks] }
     answers = List.filled_by(100, at => answer(run, 50 * at))
-    first = answers.find(truth) else panic("the largest allowance is enough")
+    first = answers.find(truth) else panic("the largest budget is enough")
     expect answers[..first].all(found => found is :undecided)
     expect answers[first..].all(found => found == truth)
     given_up += first
@@ -214,22 +207,19 @@ test "with any allowance an order is undecided or gets the true answer, and more
 }
 
 // No work is left over for the hardest order's drafts, and the run as a whole takes far more.
-test "each order has its own allowance, and one that's found is made" (
-  seed: u32,
-  count: ToolCount,
-) {
+test "each order has its own budget, and one that's found is made" (seed: u32, count: ToolCount) {
   var rng = random.new(seed)
   run = planted_run(edit rng, count, 8)
   needs = run.orders.map(marks => work_to_decide(run.tools, marks))
   expect answer(run, needs.sorted()[7]) == :made
 }
 
-test "knives and wheels share an order's allowance, and the order that's undecided is named" {
+test "knives and wheels share an order's budget, and the order that's undecided is named" {
   tools = rail(0, "KKK", 10, 100) + rail(1, "WWW", 10, 100)
   (cuts, creases) = ([cut(10), cut(30), cut(50)], [crease(60), crease(70), crease(80)])
   orders: List<List<Mark>> = [cuts, creases, cuts[..] + creases]
-  allowance = work_to_decide(tools, cuts)
-  expect jobs_for_run(tools, [0, 10, 20, 0, 10, 20], orders, allowance: allowance) fails Undecided {
+  budget = work_to_decide(tools, cuts)
+  expect jobs_for_run(tools, [0, 10, 20, 0, 10, 20], orders, budget: budget) fails Undecided {
     order: 2,
   }
 }
@@ -305,7 +295,7 @@ test "on up to five tools, the nearest positions that make two orders are found,
       .map(positions => distances(pair.start, positions).sum())
       .min()
     per_bank = bank.split(pair.tools).map(each_bank => {
-      turns.go_once(each_bank, pair.start, pair.orders, usual_effort, usual_allowance)
+      turns.go_once(each_bank, pair.start, pair.orders, usual_effort, usual_budget)
     })
 
     found = per_bank.filter_map(shared => shared?.travel)
@@ -324,9 +314,9 @@ test "two orders in turn are still made if the search gives up on making both at
     orders: [first, second, first],
   }
 
-  allowance = max(work_to_decide(run.tools, first), work_to_decide(run.tools, second))
-  expect work_to_decide(run.tools, first[..] + second) > allowance
-  expect answer(run, allowance) == :made
+  budget = max(work_to_decide(run.tools, first), work_to_decide(run.tools, second))
+  expect work_to_decide(run.tools, first[..] + second) > budget
+  expect answer(run, budget) == :made
 }
 
 // Each line of an order that's known to be possible goes to one of the two, or to both.

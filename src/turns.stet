@@ -9,13 +9,13 @@ import ./standing
 // The tool on each of a bank's marks in both orders, and the travel to put them there.
 pub data Shared { tool_on: Map<Mark, Size>, travel: Int }
 
-// However easy two orders were, going once gets this much of an order's allowance.
+// However easy two orders were, going once gets this much of an order's budget.
 const least_percent = 1
 
 // Returns the work that going once may take, in a run whose orders have taken `work_so_far`. If
 // neither of two orders comes back, going once can save little. So it then gets about as much work
 // as they took, and not seconds.
-pub fn allowance_for(order_count: Size, work_so_far: Int, per_order: Int) -> Int {
+pub fn budget_for(order_count: Size, work_so_far: Int, per_order: Int) -> Int {
   if order_count > 2 { return per_order }
   min(work_so_far + per_order * least_percent / 100, per_order)
 }
@@ -33,10 +33,10 @@ pub fn go_once(
   start: [Step],
   orders: [List<Mark>],
   effort: Size,
-  allowance: Int,
+  budget: Int,
 ) -> Shared? {
   both = bank.share_of(try marks_of_both(orders))
-  var search = Search(both, allowance)
+  var search = Search(both, budget)
   impossible = search.find_impossible(bank) catch OutOfWork(_) { return none }
   if impossible is not none { return none }
   if standing.tools_on(bank.tools, start, both) is some(tools) { return Shared(both, tools, 0) }

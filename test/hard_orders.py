@@ -79,7 +79,7 @@ assert answer([MIXED_RAIL] * 8, [(30, 40, 40)], jammed=knives, seconds=1) == (1,
 assert answer([MIXED_RAIL] * 40, [(40, 5.6, 3.3)], seconds=60) == (5, None)
 assert answer([("KWW" * 100 + "K", 8)] * 6, [(2, 2, 2)], seconds=60) == (5, None)
 
-# A way to make this one is found, and then the allowance runs out in looking for cheaper ones.
+# A way to make this one is found, and then the budget runs out in looking for cheaper ones.
 assert answer([MIXED_RAIL] * 300, [(100, 0.8, 0.35)], seconds=60)[0] == 0
 
 # Whether one set of positions makes both of these is undecided, which mustn't stop the run. That

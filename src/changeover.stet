@@ -48,7 +48,7 @@ spec fn is_on(tool: Tool, position: Step, mark: Mark) -> Bool {
 }
 
 // A tool of this kind is lowered on this step.
-pub spec fn has_line(tools: [Tool], setup: Setup, kind: Kind, step: Int) -> Bool {
+pub spec fn has_mark(tools: [Tool], setup: Setup, kind: Kind, step: Int) -> Bool {
   setup.positions.size == tools.size and any i in 0..tools.size {
     setup.lowered[i] and tools[i].kind == kind and setup.positions[i] == step
   }

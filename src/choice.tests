@@ -89,7 +89,7 @@ test "an order is named by its place in the run, counting those that repeat" {
   }
 }
 
-test "an undecided order stays so, even if the tools stand on its lines" {
+test "an undecided order stays so, even if the tools stand on its marks" {
   expect jobs_for_run(
     rail(0, "KW", 10, 100),
     [5, 50],
@@ -319,8 +319,8 @@ test "two orders in turn are still made if the search gives up on making both at
   expect answer(run, budget) == :made
 }
 
-// Each line of an order that's known to be possible goes to one of the two, or to both.
-test "two orders in turn take no more than one that has all their lines" (
+// Each mark of an order that's known to be possible goes to one of the two, or to both.
+test "two orders in turn take no more than one that has all their marks" (
   seed: u32,
   count: ToolCount,
 ) {

@@ -1,4 +1,4 @@
-// Finds where an order has more lines than the rails can put tools on.
+// Finds where an order has more marks than the rails can put tools on.
 //
 // A stretch that's shorter than every rail's spacing holds at most one tool of each rail. A search
 // would find that out too, but only by trying every way to fill the stretch.
@@ -10,7 +10,7 @@ import ./legacy { Step }
 import ./machine { Machine }
 import ./rails { is_safe }
 
-// The steps of the first and the last of the lines, which are one more than the rails.
+// The steps of the first and the last of the marks, which are one more than the rails.
 pub data Stretch { from: Step, to: Step }
 
 // From the mark at `first`, there are more marks than rails within less than any tool's spacing.

@@ -10,10 +10,10 @@ import ./machine { Board, Length, Ribbon }
 import ./orders { Strip }
 import ./rails { Kind }
 
-// A line along the ribbon, and the kind of tool that makes it.
+// A cut or a crease, by the kind of tool that makes it. Only the messages call it a line.
 pub data Mark { kind: Kind, step: Step }
 
-// The cardboard between two lines, and the kind of tool that makes the one on its right.
+// The cardboard between two marks, and the kind of tool that makes the one on its right.
 pub data Panel { width: Width, right: Kind }
 
 pub type Width = Int where it > 0
@@ -48,7 +48,7 @@ pub spec fn all_panels(strips: [Strip], board: Board?) -> [Panel] {
 
 spec fn total_width(panels: [Panel]) -> Int { panels.sum(panel => panel.width) }
 
-// The exact place of the line that has this many panels to its left.
+// The exact place of the mark that has this many panels to its left.
 spec fn place(ribbon: Ribbon, panels: [Panel], count: Int) -> Int {
   middle = 2 * (ribbon.from_mm.units + ribbon.to_mm.units)
   middle - total_width(panels) + 2 * total_width(panels[..count])
@@ -65,7 +65,7 @@ spec fn is_nearest(mark: Mark, kind: Kind, exact: Int, step_mm: Length) -> Bool 
   mark.kind == kind and mark.step == nearest_step(exact, step_mm)
 }
 
-// The marks are a cut on the left edge, and then the line on the right of each panel. So a strip's
+// The marks are a cut on the left edge, and then the mark on the right of each panel. So a strip's
 // right cut is the next one's left cut.
 pub spec fn are_marks_of(marks: [Mark], ribbon: Ribbon, step_mm: Length, panels: [Panel]) -> Bool {
   marks.size == panels.size + 1
@@ -79,9 +79,9 @@ spec fn strips_width(strips: [Strip], board: Board?) -> Int {
   strips.sum(strip => widths(strip, board).sum())
 }
 
-// The step of one strip's line that has `nth` of its panels to its left. This goes by the strips
+// The step of one strip's mark that has `nth` of its panels to its left. This goes by the strips
 // alone, and not by the list of all their panels.
-pub spec fn line_of(
+pub spec fn step_of_mark(
   ribbon: Ribbon,
   step_mm: Length,
   strips: [Strip],
@@ -144,7 +144,7 @@ pub fn marks(ribbon: Ribbon, step_mm: Length, strips: [Strip], board: Board? = n
 
   claim (fails Problem.too_wide) == not fits_on(ribbon, wanted)
 
-  // Strips that fit are only refused if two of their lines fall on the same step.
+  // Strips that fit are only refused if two of their marks fall on the same step.
   claim if fails Problem.too_fine {
     every others: List<Mark> {
       if are_marks_of(others, ribbon, step_mm, wanted) {

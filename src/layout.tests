@@ -39,7 +39,7 @@ test "a panel that rounds to nothing is refused" {
   expect steps(1, [Carton { length: 100, width: 100, height: 0.4 }]) fails Problem.too_fine
 }
 
-test "a panel of less than a step is made if its lines still round apart" {
+test "a panel of less than a step is made if its marks still round apart" {
   expect steps(1, [Carton { length: 100.6, width: 100.6, height: 1 }]) == [549, 600, 601, 651]
   expect steps(1, [Carton { length: 1, width: 1, height: 100.4 }]) == [549, 550, 650, 651]
 }
@@ -69,7 +69,7 @@ test "rounding doesn't add up across a strip's panels" {
   expect found[0] == cut(340) and found[25] == crease(600) and found[50] == cut(860)
 }
 
-test "panels may fill the ribbon, and can't put two lines on one step" {
+test "panels may fill the ribbon, and can't put two marks on one step" {
   expect marks(ribbon, 1, [:panels([400, 600])]) == [cut(100), crease(500), cut(1100)]
   expect marks(ribbon, 1, [:panels([400, 600.000001])]) fails Problem.too_wide
   expect marks(ribbon, 1, [

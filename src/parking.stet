@@ -57,7 +57,7 @@ pub fn park(tools: [Tool], start: [Step], jobs: [Jobs]) -> List<Setup> {
   claim result.size == jobs.size
   claim every i in 0..jobs.size { does_jobs_safely(result[i].positions, tools, jobs[i]) }
 
-  // If the working tools are already on their lines, no tool moves.
+  // If the working tools are already on their marks, no tool moves.
   claim if jobs.size > 0 and obeys(start, jobs[0]) { result[0].positions == start }
   claim every i in 1..jobs.size {
     if jobs[i] == jobs[i - 1] { result[i].positions == result[i - 1].positions }

@@ -2,7 +2,7 @@
 part proofs/plan
 
 import ./bank { covers_safely }
-import ./changeover { Changeover, has_line, makes_exactly }
+import ./changeover { Changeover, has_mark, makes_exactly }
 import ./choice
 import ./crowding
 import ./layout { Mark }
@@ -42,7 +42,7 @@ Refusal is Shown {
         "is too crowded: it has {rail_count + 1} lines from {from_mm} mm to {to_mm} mm, and the machine has {rail_count} {if rail_count == 1 { "rail" } else { "rails" }}"
       }
       :no_tool(kind, at_mm) => {
-        "can't be set up: no {kind.name} can reach the {kind.line} at {at_mm} mm and stay clear of the other tools"
+        "can't be set up: no {kind.name} can reach the {kind.mark} at {at_mm} mm and stay clear of the other tools"
       }
     }
 

@@ -56,21 +56,21 @@ test "an order is refused if a jammed tool shuts the others in" {
     == "line 2: order A can't be set up: no knife can reach the cut at 1575.0 mm and stay clear of the other tools"
 }
 
-// Returns an order of up to three sizes of narrow box, and its lines in whole millimeters.
+// Returns an order of up to three sizes of narrow box, and its marks in whole millimeters.
 fn narrow_order(edit rng: random.Rng, most_across: Int) -> (Order, List<Int>) {
-  var rows = List<(Strip, Across)>(), lines: List<Int> = [0]
+  var rows = List<(Strip, Across)>(), places: List<Int> = [0]
   for _ in 0..=rng.below(3) {
     (flap, height) = (1 + rng.below(30), 2 + 2 * rng.below(20))
     across = 1 + rng.below(most_across)
     carton = Carton { length: 2000, width: Length(2 * flap), height: Length(height) }
     rows.push((:carton(carton), across))
     for _ in 0..across {
-      for gap in [flap, height, flap] { lines.push(lines[lines.size - 1] + gap) }
+      for gap in [flap, height, flap] { places.push(places[places.size - 1] + gap) }
     }
   }
 
-  left = 1400 - lines[lines.size - 1] / 2
-  (Order { name: "A", line: 2, rows }, lines.map(line => left + line))
+  left = 1400 - places[places.size - 1] / 2
+  (Order { name: "A", line: 2, rows }, places.map(place => left + place))
 }
 
 test "on up to eight rails, an order is called crowded just when it is, and is told where" {
@@ -79,17 +79,17 @@ test "on up to eight rails, an order is called crowded just when it is, and is t
     rail_count = 2 + rng.below(7)
     spacings = List.filled_by(rail_count, _ => 40 + rng.below(110))
     machine = Machine.parse(machine_with(spacings.map(spacing => (mixed_rail.0, spacing))))
-    (order, lines) = narrow_order(edit rng, rail_count)
+    (order, places) = narrow_order(edit rng, rail_count)
 
     smallest = spacings.sorted()[0]
-    stretches = lines.map(from => lines.filter(line => from <= line < from + smallest))
+    stretches = places.map(from => places.filter(place => from <= place < from + smallest))
     if stretches.first_where(stretch => stretch.size > rail_count) is some(stretch) {
       crowded += 1
       refused = refusal_on(machine, order)
       expect refused.starts_with("line 2: order A is too crowded")
       expect refused.contains("from {stretch[0]}.0 mm to {stretch[rail_count]}.0 mm")
     } else {
-      expect marks_for(machine, order).map(mark => mark.step) == lines.map(line => 10 * line)
+      expect marks_for(machine, order).map(mark => mark.step) == places.map(place => 10 * place)
     }
   }
 
@@ -184,7 +184,7 @@ test "a long run on the example's machine needs no more travel than it used to" 
   expect least_travel_by_choices(knives) == 506_180 and knife_moves.sum() <= 506_740
 }
 
-// The example has enough tools to leave one standing on every line of both boxes.
+// The example has enough tools to leave one standing on every mark of both boxes.
 test "when two boxes take turns, each gets tools of its own" {
   machine = Machine.parse(example)
   boxes = [order_of(2, 430, 220), order_of(2, 600, 590)]

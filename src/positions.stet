@@ -23,7 +23,7 @@ pub fn write(machine: Machine, start: [Step], orders: [Order], run: [Changeover]
         (orders[number - 1].name, setup.positions[at], setup.lowered[at])
       }
 
-      state = if tool.is_jammed { "jammed" } else if is_lowered { tool.kind.line } else { "parked" }
+      state = if tool.is_jammed { "jammed" } else if is_lowered { tool.kind.mark } else { "parked" }
       rail = machine.rail_names[tool.rail]
       writer.write_row(["{number}", order, rail, tool.name, state, "{step}", machine.in_mm(step)])
     }

@@ -4,7 +4,7 @@
 // for each of them.
 import ./legacy { Step, max_step }
 
-pub table Kind | line: Str | singular: LogLine | plural: LogLine {
+pub table Kind | mark: Str | singular: LogLine | plural: LogLine {
   knife        | "cut"     | "knife"           | "knives"
   wheel        | "crease"  | "creasing wheel"  | "creasing wheels"
 }
@@ -22,7 +22,7 @@ pub data Tool {
 }
 
 pub fn Tool.works_as(self, kind: Kind) -> Bool {
-  // A jammed tool can't be lowered, so it makes no line. Any other makes those of its own kind.
+  // A jammed tool can't be lowered, so it makes no mark. Any other makes those of its own kind.
   claim if @is_jammed { not result } else { result == (@kind == kind) }
 
   @kind == kind and not @is_jammed

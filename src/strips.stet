@@ -1,7 +1,7 @@
 // Writes strips.csv, which the operator checks the first blanks against. Its measurements come from
 // what the decoder found in each file, and not from the orders.
 import csv
-import ./changeover { Changeover, has_line }
+import ./changeover { Changeover, has_mark }
 import ./legacy { Setup, Step }
 import ./machine { Machine }
 import ./orders { Order }
@@ -12,14 +12,14 @@ data Blank { from: Step, creases: List<Step>, to: Step }
 
 // It has a cut on each edge and none inside, and just the creases that the wheels make inside it.
 spec fn Blank.is_made_by(self, tools: [Tool], setup: Setup) -> Bool {
-  has_line(tools, setup, :knife, @from)
-    and has_line(tools, setup, :knife, @to)
+  has_mark(tools, setup, :knife, @from)
+    and has_mark(tools, setup, :knife, @to)
     and @from <= @to
     and @creases.is_sorted()
     and every step: Step {
       is_inside = @from < step < @to
-      @creases.has(step) == (is_inside and has_line(tools, setup, :wheel, step))
-        and not (is_inside and has_line(tools, setup, :knife, step))
+      @creases.has(step) == (is_inside and has_mark(tools, setup, :wheel, step))
+        and not (is_inside and has_mark(tools, setup, :knife, step))
     }
 }
 
@@ -37,10 +37,10 @@ spec fn is_rising(steps: [Step]) -> Bool {
 }
 
 // Returns the steps where tools of one kind are lowered, from left to right.
-fn lines(tools: [Tool], setup: Setup, kind: Kind) -> List<Step> {
+fn lowered_steps(tools: [Tool], setup: Setup, kind: Kind) -> List<Step> {
   require setup.positions.size == tools.size
   claim result.is_sorted() and if has_no_doubles(setup) { is_rising(result) }
-  claim every step: Step { result.has(step) == has_line(tools, setup, kind, step) }
+  claim every step: Step { result.has(step) == has_mark(tools, setup, kind, step) }
 
   var steps = List<Step>()
   for at, tool in tools {
@@ -65,7 +65,7 @@ fn blanks(tools: [Tool], setup: Setup) -> List<Blank> {
   require setup.positions.size == tools.size
   claim every blank in result { blank.is_made_by(tools, setup) }
 
-  // No line is listed twice.
+  // No mark is listed twice.
   claim if has_no_doubles(setup) {
     every blank in result { blank.from < blank.to and is_rising(blank.creases) }
   }
@@ -75,14 +75,14 @@ fn blanks(tools: [Tool], setup: Setup) -> List<Blank> {
   claim every left: Step {
     every right: Step {
       if left < right
-          and has_line(tools, setup, :knife, left)
-          and has_line(tools, setup, :knife, right) {
+          and has_mark(tools, setup, :knife, left)
+          and has_mark(tools, setup, :knife, right) {
         result.size > 0 and result[0].from <= left and right <= result[result.size - 1].to
       }
     }
   }
 
-  (cuts, creases) = (lines(tools, setup, :knife), lines(tools, setup, :wheel))
+  (cuts, creases) = (lowered_steps(tools, setup, :knife), lowered_steps(tools, setup, :wheel))
   var found = List<Blank>()
   for at in 1..cuts.size {
     invariant found.size == at - 1
@@ -96,7 +96,7 @@ fn blanks(tools: [Tool], setup: Setup) -> List<Blank> {
   found
 }
 
-// Returns the distances between its lines, in steps.
+// Returns the distances between its marks, in steps.
 fn Blank.panels(self) -> List<Int> {
   claim result.size == @creases.size + 1 and @from + result.sum() == @to
   claim every i in 0..@creases.size { @from + result[..i + 1].sum() == @creases[i] }

@@ -96,11 +96,11 @@ def check_strips(rows, working, setup, order, board):
     """Checks that the next rows of strips.csv say what the lowered tools make."""
     cuts = [at for at, (_, kind) in enumerate(working) if kind == "K"]
     for strip, (left, right) in enumerate(zip(cuts, cuts[1:]), 1):
-        row, lines = next(rows), [place for place, _ in working[left:right + 1]]
+        row, places = next(rows), [place for place, _ in working[left:right + 1]]
         assert list(row.values())[:4] == [str(setup), order, str(strip), board]
-        assert (Fraction(row["from_mm"]), Fraction(row["to_mm"])) == (lines[0], lines[-1])
+        assert (Fraction(row["from_mm"]), Fraction(row["to_mm"])) == (places[0], places[-1])
         panels = [Fraction(panel) for panel in row["panels_mm"].split("+")]
-        assert panels == [after - before for before, after in zip(lines, lines[1:])]
+        assert panels == [after - before for before, after in zip(places, places[1:])]
 
 
 def check_run(machine, orders, folder, *options, boards=None, jammed=()):

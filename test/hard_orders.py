@@ -56,7 +56,7 @@ def crowded_case():
     return rails, [(min(random.randint(count, 4 * count), 2500 // (width + height)), width, height)]
 
 
-# Neither has more lines than rails within the spacing. A better search might settle them.
+# Neither has more marks than rails within the spacing. A better search might settle them.
 assert answer([MIXED_RAIL] * 6, [(2, 30, 25)], earlier=[[(3, 250, 340)]]) == (5, None)
 assert answer([MIXED_RAIL] * 8, [(30, 40, 40)]) == (5, None)
 

@@ -40,7 +40,7 @@ test "a crowded stretch is found in the middle of a wide order" with scenarios {
   })
 }
 
-test "seven lines fit on six rails over exactly the spacing, and over no less" with scenarios {
+test "seven marks fit on six rails over exactly the spacing, and over no less" with scenarios {
   machine = machine_with([("KK", 110), ("K", 110), ("W", 110), ("W", 110), ("W", 110), ("W", 110)])
   with_program(() => {
     expect_stopped(

@@ -39,7 +39,7 @@ test "a machine without wheels runs plain sheets" with scenarios {
   })
 }
 
-test "an order of panels is refused by its real widths and lines" with scenarios {
+test "an order of panels is refused by its real widths and marks" with scenarios {
   (rows, reason) = each(
     (
       "wrap,1,,,,100+100+100+100\nwrap,1,400,200,150,",

@@ -72,7 +72,7 @@ proof fn counts_in_panels(strips: [Strip], board: Board?) {
   prove own.size == last.crease_count() + 1
 }
 
-// A strip's lines come one after another among the marks, after those of the strips on its left.
+// A strip's marks come one after another among the marks, after those of the strips on its left.
 pub proof fn marks_of_strip(
   found: [Mark],
   ribbon: Ribbon,
@@ -87,7 +87,7 @@ pub proof fn marks_of_strip(
   spec count = widths(strips[at], board).size
   claim first + count < found.size
   claim every i in first..=first + count {
-    found[i].step == line_of(ribbon, step_mm, strips, board, at, i - first)
+    found[i].step == step_of_mark(ribbon, step_mm, strips, board, at, i - first)
       and (found[i].kind == :wheel) == (first < i < first + count)
   }
 
@@ -99,7 +99,7 @@ pub proof fn marks_of_strip(
   widths_agree(strips[..at], board)
   prove first == 0 or before[first - 1].right == :knife
   prove every i in first..=first + count {
-    found[i].step == line_of(ribbon, step_mm, strips, board, at, i - first)
+    found[i].step == step_of_mark(ribbon, step_mm, strips, board, at, i - first)
   } by {
     own_widths_agree(strips[at], board, i - first)
     prove panels[..i] == before + own[..i - first]

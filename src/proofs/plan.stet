@@ -2,14 +2,14 @@
 // why an order can be refused by counting tools, before it's laid out.
 part of plan
 
-spec fn line_of(machine: Machine, order: Order, strip: Int, nth: Int) -> Int {
+spec fn step_of_mark(machine: Machine, order: Order, strip: Int, nth: Int) -> Int {
   strips = side_by_side(order.rows)
-  layout.line_of(machine.ribbon, machine.step_mm, strips, order.board, strip, nth)
+  layout.step_of_mark(machine.ribbon, machine.step_mm, strips, order.board, strip, nth)
 }
 
 // From one edge of a strip to the other, knives are lowered on just those edges, and wheels on just
 // the creases that its row and board ask for.
-pub proof fn each_strip_gets_its_own_lines(
+pub proof fn each_strip_gets_its_own_marks(
   machine: Machine,
   setup: Setup,
   order: Order,
@@ -19,21 +19,21 @@ pub proof fn each_strip_gets_its_own_lines(
   require makes(machine, setup, order), 0 <= strip < side_by_side(order.rows).size
 
   spec creases = side_by_side(order.rows)[strip].crease_count()
-  spec left = line_of(machine, order, strip, 0)
-  spec right = line_of(machine, order, strip, creases + 1)
+  spec left = step_of_mark(machine, order, strip, 0)
+  spec right = step_of_mark(machine, order, strip, creases + 1)
 
   require left <= step <= right
 
-  claim has_line(machine.tools, setup, :knife, step) == (step == left or step == right)
-  claim has_line(machine.tools, setup, :wheel, step)
-    == any nth in 1..=creases { step == line_of(machine, order, strip, nth) }
+  claim has_mark(machine.tools, setup, :knife, step) == (step == left or step == right)
+  claim has_mark(machine.tools, setup, :wheel, step)
+    == any nth in 1..=creases { step == step_of_mark(machine, order, strip, nth) }
 
   strips = side_by_side(order.rows)
   prove every marks: List<Mark> {
     if asks_for(machine, order, marks) and makes_exactly(machine.tools, setup, marks) {
-      has_line(machine.tools, setup, :knife, step) == (step == left or step == right)
-        and has_line(machine.tools, setup, :wheel, step)
-          == any nth in 1..=creases { step == line_of(machine, order, strip, nth) }
+      has_mark(machine.tools, setup, :knife, step) == (step == left or step == right)
+        and has_mark(machine.tools, setup, :wheel, step)
+          == any nth in 1..=creases { step == step_of_mark(machine, order, strip, nth) }
     }
   } by {
     layout.marks_of_strip(marks, machine.ribbon, machine.step_mm, strips, order.board, strip)
@@ -41,13 +41,13 @@ pub proof fn each_strip_gets_its_own_lines(
     prove marks[first].step == left and marks[first + creases + 1].step == right
     prove every nth in 1..=creases {
       marks[first + nth].kind == :wheel
-        and marks[first + nth].step == line_of(machine, order, strip, nth)
+        and marks[first + nth].step == step_of_mark(machine, order, strip, nth)
     }
   }
 }
 
-// A strip's lines go from left to right, so all of its creases are between its edges.
-pub proof fn lines_of_a_strip_are_apart(
+// A strip's marks go from left to right, so all of its creases are between its edges.
+pub proof fn marks_of_a_strip_are_apart(
   machine: Machine,
   setup: Setup,
   order: Order,
@@ -57,7 +57,8 @@ pub proof fn lines_of_a_strip_are_apart(
   require makes(machine, setup, order), 0 <= strip < side_by_side(order.rows).size
   require 0 <= nth <= side_by_side(order.rows)[strip].crease_count()
 
-  spec is_apart = line_of(machine, order, strip, nth) < line_of(machine, order, strip, nth + 1)
+  spec is_apart =
+    step_of_mark(machine, order, strip, nth) < step_of_mark(machine, order, strip, nth + 1)
   claim is_apart
 
   strips = side_by_side(order.rows)
@@ -77,10 +78,10 @@ pub proof fn no_wheel_touches_a_plain_sheet(
 ) {
   require makes(machine, setup, order), 0 <= strip < side_by_side(order.rows).size
   require side_by_side(order.rows)[strip] is :panels(lengths) and lengths.size == 1
-  require line_of(machine, order, strip, 0) <= step <= line_of(machine, order, strip, 1)
-  claim not has_line(machine.tools, setup, :wheel, step)
+  require step_of_mark(machine, order, strip, 0) <= step <= step_of_mark(machine, order, strip, 1)
+  claim not has_mark(machine.tools, setup, :wheel, step)
 
-  each_strip_gets_its_own_lines(machine, setup, order, strip, step)
+  each_strip_gets_its_own_marks(machine, setup, order, strip, step)
 }
 
 proof fn jammed_tools_are_left_alone(

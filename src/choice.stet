@@ -1,7 +1,8 @@
 // Chooses the tools for a whole run of orders, to keep the total travel low.
 //
-// An order that the tools already stand on keeps them. The others get the tools that the beam
-// search chooses, unless they're two orders in turn, and going once to make both is less travel.
+// A repeat keeps the tools of the order before, and a first order keeps any that stand on all of
+// its marks. The others get the tools that the beam search chooses, unless the run is two orders in
+// turn, and going once to positions that make both is less travel.
 import ./bank { Bank, OutOfWork, Search }
 import ./beam { Plans, Route }
 import ./layout { Mark, is_left_to_right }
@@ -45,20 +46,20 @@ fn route_order_by_order(
   orders: [List<Mark>],
   skipped: Size,
   effort: Size,
-  budgets: [Int],
+  budgets_left: [Int],
 ) -> (Route, List<Work>) {
   claim if fails Impossible(e) { is_impossible(bank.tools, orders, e.order) }
 
   var plans = Plans(start), work = List<Work>()
   shares = orders.map(marks => bank.share_of(marks))
   for order, marks in shares {
-    var search = Search(marks, budgets[order])
+    var search = Search(marks, budgets_left[order])
     impossible = search.find_impossible(bank) catch OutOfWork(_) { fail Undecided { order } }
     if impossible is some(mark) { fail Impossible { order, mark } }
 
     left = search.work_left
     if order >= skipped { plans.extend(bank, edit search, shares[order..], effort) }
-    work.push(Work { deciding: budgets[order] - left, improving: left - search.work_left })
+    work.push(Work { deciding: budgets_left[order] - left, improving: left - search.work_left })
   }
 
   (plans.cheapest(), work)
@@ -73,7 +74,7 @@ fn tools_in_bank(
   orders: [List<Mark>],
   effort: Size,
   budget: Int,
-  edit budgets: List<Int>,
+  edit budgets_left: List<Int>,
 ) -> List<List<Size>> {
   claim if fails Impossible(e) { is_impossible(bank.tools, orders, e.order) }
 
@@ -81,8 +82,8 @@ fn tools_in_bank(
   kept = orders.first_items(1)
     .filter_map(marks => standing.tools_on(bank.tools, start, bank.share_of(marks)))
 
-  (route, work) = route_order_by_order(bank, start, orders, kept.size, effort, budgets)
-  for order, spent in work { budgets[order] -= spent.deciding }
+  (route, work) = route_order_by_order(bank, start, orders, kept.size, effort, budgets_left)
+  for order, spent in work { budgets_left[order] -= spent.deciding }
 
   work_so_far = work.sum(spent => spent.deciding + spent.improving)
   limit = turns.budget_for(orders.size, work_so_far, budget)
@@ -106,9 +107,9 @@ fn jobs_without_repeats(
   claim if fails Impossible(e) { is_impossible(tools, orders, e.order) }
 
   var jobs = List.filled<Jobs>(orders.size, List.filled(tools.size, none))
-  var budgets = List.filled(orders.size, budget)
+  var budgets_left = List.filled(orders.size, budget)
   for each_bank in bank.split(tools) {
-    chosen = tools_in_bank(each_bank, start, orders, effort, budget, edit budgets)
+    chosen = tools_in_bank(each_bank, start, orders, effort, budget, edit budgets_left)
     for order, marks in orders {
       for at, mark in each_bank.share_of(marks) { jobs[order][chosen[order][at]] = mark.step }
     }

@@ -72,7 +72,7 @@ proof fn counts_in_panels(strips: [Strip], board: Board?) {
   prove own.size == last.crease_count() + 1
 }
 
-// A strip's marks come one after another among the marks, after those of the strips on its left.
+// A strip's marks come one after another in the list, after those of the strips on its left.
 pub proof fn marks_of_strip(
   found: [Mark],
   ribbon: Ribbon,

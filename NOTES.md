@@ -80,6 +80,8 @@
 
 ### `--from` and `--jammed`
 - `--from` needs only the columns `setup`, `tool` and `step`, so its file can be written by hand.
+- Unlike the orders, that file may have a line break in a cell, and a row of it is only skipped if
+  it's an empty line, or has all of the header's cells with nothing in them.
 - `--from` can't tell that its file has lost whole setups from the end, and takes the last one that's
   there. The decoder then refuses the first file, unless the tools really are in those positions.
 - `--jammed` takes a tool's name with its spaces and case. Naming a tool twice is the same as once.
